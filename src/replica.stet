@@ -1,0 +1,125 @@
+// One member's part in one configuration: chain replication of a log, until it's frozen.
+//
+// The head orders the entries, and each member stores them before it passes them on. An entry is
+// committed once the tail has it. So any one member holds all that's committed, and freezing any
+// one member stops the chain from committing more than that member holds.
+import ./protocol { Batch, Config, Entry, Envelope, Receipt, Write }
+
+pub type Replica {
+  pub readonly config: Config,
+  pub readonly position: Size,
+  pub readonly log: List<Entry>,
+  // How many entries it knows to be committed. Only the head and the tail keep up with this.
+  pub readonly committed: Size,
+  // The next chain's latest configuration among those entries.
+  pub readonly neighbor: Config,
+  pub readonly is_frozen: Bool = false,
+  write_ids: Set<Int>,
+}
+
+// Every member starts with the same log, so all of it counts as committed.
+pub fn Replica.new(config: Config, position: Size, take log: List<Entry>) -> Replica {
+  require position < config.members.size
+
+  neighbor = last_appointment(log) else panic("every log begins with an appointment")
+  var write_ids = Set<Int>()
+  add_write_ids(edit write_ids, log)
+  Replica { config, position, committed: log.size, neighbor, write_ids, log }
+}
+
+fn last_appointment(entries: [Entry]) -> Config? {
+  for entry in reverse entries {
+    if entry is :appoint(config) { return config }
+  }
+
+  none
+}
+
+fn add_write_ids(edit ids: Set<Int>, entries: [Entry]) {
+  for entry in entries {
+    if entry is :assign(write) { ids.add(write.id) }
+  }
+}
+
+pub fn Replica.is_tail(self) -> Bool { @position == @config.members.size - 1 }
+
+pub fn Replica.is_active_head(self) -> Bool { @position == 0 and not @is_frozen }
+
+pub fn Replica.freeze(edit self) { @is_frozen = true }
+
+// Orders a new write. A retry is acknowledged again if it's committed, and is never stored twice.
+pub fn Replica.submit(edit self, write: Write) -> List<Envelope> {
+  if not @is_active_head() { return [] }
+  if not @write_ids.has(write.id) { return @append([:assign(write)], @committed) }
+
+  index = @log[..@committed].find_last_where(entry => entry == :assign(write)) else return []
+  @receipts(index, index + 1)
+}
+
+// Orders a configuration for the next chain, unless the log already has one for that epoch.
+pub fn Replica.appoint(edit self, config: Config) -> List<Envelope> {
+  if not @is_active_head() { return [] }
+  if @log.any(entry => entry is :appoint(other) and other.id == config.id) { return [] }
+  @append([:appoint(config)], @committed)
+}
+
+// Stores what's new in a batch. A repeat is passed on too, since it may have been lost further on.
+pub fn Replica.accept(edit self, batch: Batch) -> List<Envelope> {
+  if @is_frozen or batch.config != @config.id or batch.position != @position { return [] }
+  if batch.start > @log.size { return [] }
+
+  known = min(@log.size - batch.start, batch.entries.size)
+  @append(batch.entries[known..], batch.start)
+}
+
+// Records that the tail holds the first `count` entries.
+pub fn Replica.commit(edit self, count: Size) {
+  require count <= @log.size
+
+  if count <= @committed { return }
+  if last_appointment(@log[@committed..count]) is some(config) { @neighbor = config }
+  @committed = count
+}
+
+// The head repeats whatever it hasn't heard back about.
+pub fn Replica.resend(self) -> List<Envelope> {
+  if not @is_active_head() or @is_tail() or @committed == @log.size { return [] }
+  [@forward(@committed)]
+}
+
+// Stores the entries, and then passes on the log from `start`, or at the tail commits it.
+fn Replica.append(edit self, entries: [Entry], start: Size) -> List<Envelope> {
+  @log.extend(entries)
+  add_write_ids(edit @write_ids, entries)
+  if not @is_tail() { return [@forward(start)] }
+
+  first_new = @committed
+  @commit(@log.size)
+  var mail = @receipts(first_new, @committed)
+  if @position > 0 {
+    mail.push(Envelope {
+      to: :server(@config.members[0]),
+      message: :committed(@config.id, @committed),
+    })
+  }
+
+  mail
+}
+
+fn Replica.forward(self, start: Size) -> Envelope {
+  next = @position + 1
+  batch = Batch { config: @config.id, position: next, start, entries: @log[start..] }
+  Envelope { to: :server(@config.members[next]), message: :forward(batch) }
+}
+
+fn Replica.receipts(self, start: Size, end: Size) -> List<Envelope> {
+  var mail = List<Envelope>()
+  for index in start..end {
+    if @log[index] is :assign(write) {
+      receipt = Receipt { config: @config.id, index, write }
+      mail.push(Envelope { to: :center, message: :acknowledged(receipt) })
+    }
+  }
+
+  mail
+}
