@@ -31,14 +31,55 @@ pub data Batch { config: ConfigId, position: Size, start: Size, entries: List<En
 // Says that every member of `config` holds `write`, at `index` in its log.
 pub data Receipt { config: ConfigId, index: Size, write: Write }
 
+// The whole log of a frozen member of `config`.
+pub data Snapshot { config: Config, log: List<Entry> }
+
+// A chain's manager is the head of the chain before it in the ring.
 pub type Message =
-  | write(Write)                      // From the operations center to a head.
-  | forward(Batch)                    // From each member to the next.
-  | committed(ConfigId, count: Size)  // From the tail to the head.
-  | acknowledged(Receipt)             // To the operations center.
+  | write(Write)                          // From the operations center to a head.
+  | forward(Batch)                        // From each member to the next.
+  | committed(ConfigId, count: Size)      // From the tail to the head.
+  | acknowledged(Receipt)                 // To the operations center.
+  | announce(Config)                      // Names a configuration that has been committed.
+  | status(frozen: ConfigId?)             // The answer to an announcement or a freeze.
+  | freeze(ConfigId)                      // From a manager to the members that it's replacing.
+  | send_copy(ConfigId, to: Members)      // From a manager to one frozen member.
+  | snapshot(Snapshot, manager: Address)  // From that member to each proposed one.
+  | copied(ConfigId, size: Size)          // From each of those to the manager.
 
 pub type Address = server(ServerId) | center
 pub data Envelope { to: Address, message: Message }
+
+pub fn ConfigId.successor(self) -> ConfigId { ConfigId { chain: @chain, epoch: @epoch + 1 } }
+
+pub fn to_server(id: ServerId, take message: Message) -> Envelope {
+  Envelope { to: :server(id), message }
+}
+
+// The shape of the ring. Each chain has a pool of servers of its own.
+pub data Layout { chains: ChainCount = 3, members: MemberCount = 3, spares: SpareCount = 2 }
+
+pub type ChainCount = Int where 2 <= it <= max_chains
+pub type MemberCount = Int where 1 <= it <= 99
+pub type SpareCount = Int where 0 <= it <= 99
+
+// The chain whose member list `chain` keeps.
+pub fn Layout.next(self, chain: Chain) -> Chain {
+  if chain + 1 >= @chains { 0 } else { chain + 1 }
+}
+
+pub fn Layout.pool(self, chain: Chain) -> List<ServerId> {
+  List.filled_by(@members + @spares, number => ServerId { chain, number })
+}
+
+pub fn Layout.first_config(self, chain: Chain) -> Config {
+  members = List.filled_by(@members, number => ServerId { chain, number })
+  Config { id: ConfigId { chain, epoch: 0 }, members, inherited: 1 }
+}
+
+pub fn Layout.first_log(self, chain: Chain) -> List<Entry> {
+  [:appoint(@first_config(@next(chain)))]
+}
 
 pub fn chain_name(chain: Chain) -> Text { "{Char(u8('A' + chain))}" }
 

@@ -3,7 +3,7 @@
 // The head orders the entries, and each member stores them before it passes them on. An entry is
 // committed once the tail has it. So any one member holds all that's committed, and freezing any
 // one member stops the chain from committing more than that member holds.
-import ./protocol { Batch, Config, Entry, Envelope, Receipt, Write }
+import ./protocol { Batch, Config, Entry, Envelope, Receipt, Write, to_server }
 
 pub type Replica {
   pub readonly config: Config,
@@ -97,10 +97,7 @@ fn Replica.append(edit self, entries: [Entry], start: Size) -> List<Envelope> {
   @commit(@log.size)
   var mail = @receipts(first_new, @committed)
   if @position > 0 {
-    mail.push(Envelope {
-      to: :server(@config.members[0]),
-      message: :committed(@config.id, @committed),
-    })
+    mail.push(to_server(@config.members[0], :committed(@config.id, @committed)))
   }
 
   mail
@@ -109,7 +106,7 @@ fn Replica.append(edit self, entries: [Entry], start: Size) -> List<Envelope> {
 fn Replica.forward(self, start: Size) -> Envelope {
   next = @position + 1
   batch = Batch { config: @config.id, position: next, start, entries: @log[start..] }
-  Envelope { to: :server(@config.members[next]), message: :forward(batch) }
+  to_server(@config.members[next], :forward(batch))
 }
 
 fn Replica.receipts(self, start: Size, end: Size) -> List<Envelope> {

@@ -1,0 +1,123 @@
+// The rules that each server follows. A server takes one input at a time, and answers with the
+// messages that it sends. It has no clock, and assumes nothing about when or whether they arrive.
+import ./protocol {
+  Address, Config, ConfigId, Envelope, Layout, Members, Message, ServerId, Snapshot, to_server,
+}
+import ./replica { Replica }
+
+pub type Server {
+  pub readonly id: ServerId,
+  pub readonly layout: Layout,
+  // Its part in the latest configuration that it has joined. An unused spare has none.
+  pub readonly replica: Replica?,
+  // A frozen member's log, kept in case this server is named in the successor.
+  pub readonly snapshot: Snapshot? = none,
+}
+
+pub type Input =
+  | message(from: Address, Message)
+  | beat  // Its timer has fired.
+
+pub fn Server.new(id: ServerId, layout: Layout) -> Server {
+  if id.number >= layout.members { return Server { id, layout, replica: none } }
+  replica = Replica(layout.first_config(id.chain), id.number, layout.first_log(id.chain))
+  Server { id, layout, replica }
+}
+
+pub fn Server.handle(edit self, input: Input) -> List<Envelope> {
+  match input {
+    :message(from, message) => @receive(from, message)
+    :beat => @beat()
+  }
+}
+
+// The configuration under which this server is frozen, if it is.
+pub fn Server.frozen_config(self) -> ConfigId? {
+  replica = try @replica
+  if replica.is_frozen { replica.config.id } else { none }
+}
+
+fn Server.receive(edit self, from: Address, message: Message) -> List<Envelope> {
+  match message {
+    :write(write) => if edit @replica is some(replica) { replica.submit(write) } else { [] }
+    :forward(batch) => if edit @replica is some(replica) { replica.accept(batch) } else { [] }
+    :committed(id, count) => {
+      if edit @replica is some(replica) and replica.config.id == id { replica.commit(count) }
+      []
+    }
+    :announce(config) => {
+      @follow(config)
+      [@status(from)]
+    }
+    :freeze(id) => {
+      if edit @replica is some(replica) and replica.config.id == id { replica.freeze() }
+      [@status(from)]
+    }
+    :send_copy(id, members) => @send_copy(id, members, from)
+    :snapshot(snapshot, manager) => {
+      // Join first, or this snapshot would replace the one that's needed to do so.
+      @follow(snapshot.config)
+      @keep(snapshot)
+      [Envelope { to: manager, message: :copied(snapshot.config.id, snapshot.log.size) }]
+    }
+    :acknowledged(_) | :status(_) | :copied(_, _) => []
+  }
+}
+
+fn Server.status(self, to: Address) -> Envelope {
+  Envelope { to, message: :status(@frozen_config()) }
+}
+
+// Acts on a committed configuration that's newer than its own, by joining it or else retiring.
+fn Server.follow(edit self, config: Config) {
+  if config.id.chain != @id.chain { return }
+  if @replica is some(replica) and replica.config.id.epoch >= config.id.epoch { return }
+
+  if config.members.find(@id) is some(position)
+      and @snapshot is some(snapshot)
+      and snapshot.config.id.epoch + 1 == config.id.epoch
+      and snapshot.log.size >= config.inherited {
+    @replica = Replica(config, position, snapshot.log[..config.inherited])
+    @snapshot = none
+  } else if edit @replica is some(replica) {
+    replica.freeze()
+  }
+}
+
+// Only a frozen log may be copied, since any other could still grow by an acknowledged write.
+fn Server.send_copy(self, id: ConfigId, members: Members, manager: Address) -> List<Envelope> {
+  replica = @replica else return []
+  if not replica.is_frozen or replica.config.id != id { return [] }
+
+  snapshot = Snapshot { config: replica.config, log: replica.log }
+  members.map(member => to_server(member, :snapshot(snapshot, manager)))
+}
+
+// Within one configuration each log is the start of any longer one, so the longest serves for all.
+fn Server.keep(edit self, snapshot: Snapshot) {
+  if snapshot.config.id.chain != @id.chain { return }
+  if @snapshot is some(kept)
+      and (kept.config.id.epoch, kept.log.size) >= (snapshot.config.id.epoch, snapshot.log.size) {
+    return
+  }
+
+  @snapshot = snapshot
+}
+
+// The head and the tail are the members that know what's committed. They go on announcing it even
+// when frozen, so that a repair that was authorized isn't left half done.
+fn Server.beat(self) -> List<Envelope> {
+  replica = @replica else return []
+  var mail = replica.resend()
+  if replica.is_active_head() {
+    mail.push(Envelope { to: :center, message: :announce(replica.config) })
+  }
+
+  if replica.position == 0 or replica.is_tail() {
+    for id in @layout.pool(replica.neighbor.id.chain) {
+      mail.push(to_server(id, :announce(replica.neighbor)))
+    }
+  }
+
+  mail
+}

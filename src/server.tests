@@ -1,0 +1,74 @@
+import ./protocol { Entry }
+import ./samples { a, b, config_of, sample_write }
+
+const first = config_of(1, 0, [1, 2, 3])
+
+fn Server.hear(edit self, message: Message) -> List<Envelope> {
+  @handle(:message(:server(a(1)), message))
+}
+
+fn Server.log(self) -> List<Entry> { (@replica else panic("it's a spare")).log }
+
+// A snapshot of B.0 that holds this many writes.
+fn snapshot_with(writes: Size) -> Snapshot {
+  var log = Layout {}.first_log(1)
+  for id in 0..writes { log.push(:assign(sample_write(id))) }
+  Snapshot { config: first, log }
+}
+
+test "a server freezes only under the configuration that's named" {
+  var head = Server(b(1), Layout {})
+  expect head.hear(:freeze(first.id.successor())) == [to_server(a(1), :status(none))]
+  expect head.hear(:freeze(first.id)) == [to_server(a(1), :status(first.id))]
+  expect head.hear(:write(sample_write(1))).is_empty() and head.log().size == 1
+}
+
+test "a log is copied only once it's frozen" {
+  var head = Server(b(1), Layout {})
+  _ = head.hear(:write(sample_write(0)))
+  expect head.hear(:send_copy(first.id, [b(4)])).is_empty()
+
+  _ = head.hear(:freeze(first.id))
+  expect head.hear(:send_copy(first.id, [b(4)]))
+    == [to_server(b(4), :snapshot(snapshot_with(1), :server(a(1))))]
+}
+
+test "a spare joins with just the entries that the successor inherits" {
+  var spare = Server(b(4), Layout {})
+  for writes in each([3, 1], [1, 3]) {
+    expect spare.hear(:snapshot(snapshot_with(writes), :server(a(1))))
+      == [to_server(a(1), :copied(first.id, writes + 1))]
+  }
+
+  expect spare.replica is none
+  _ = spare.hear(:announce(config_of(1, 1, [4], inherited: 3)))
+  expect spare.log() == snapshot_with(2).log
+}
+
+test "a spare can't join from a snapshot that's too short or too old" {
+  var spare = Server(b(4), Layout {})
+  _ = spare.hear(:snapshot(snapshot_with(1), :server(a(1))))
+  _ = spare.hear(:announce(each(config_of(1, 1, [4], inherited: 3), config_of(1, 2, [4]))))
+  expect spare.replica is none
+}
+
+test "a member that missed its announcement joins when its own configuration is copied" {
+  var spare = Server(b(4), Layout {})
+  second = config_of(1, 1, [1, 4])
+  _ = spare.hear(:snapshot(snapshot_with(0), :server(a(1))))
+  _ = spare.hear(:snapshot(Snapshot { ..snapshot_with(2), config: second }, :server(a(1))))
+  expect spare.replica?.config == second
+}
+
+test "a member that was left out retires, and an old announcement doesn't bring it back" {
+  var head = Server(b(1), Layout {})
+  _ = head.hear(:announce(config_of(1, 1, [2, 3, 4])))
+  _ = head.hear(:announce(first))
+  expect head.frozen_config() == first.id
+}
+
+test "a frozen tail goes on announcing the next chain's members to its whole pool" {
+  var tail = Server(a(3), Layout {})
+  _ = tail.hear(:freeze(config_of(0, 0, [1]).id))
+  expect tail.handle(:beat) == [1, 2, 3, 4, 5].map(n => to_server(b(n), :announce(first)))
+}
