@@ -45,6 +45,9 @@ pub fn Replica.is_tail(self) -> Bool { @position == @config.members.size - 1 }
 
 pub fn Replica.is_active_head(self) -> Bool { @position == 0 and not @is_frozen }
 
+// A configuration for the next chain that it holds, but doesn't know to be committed.
+pub fn Replica.proposal(self) -> Config? { last_appointment(@log[@committed..]) }
+
 pub fn Replica.freeze(edit self) { @is_frozen = true }
 
 // Orders a new write. A retry is acknowledged again if it's committed, and is never stored twice.

@@ -4,6 +4,7 @@ import ./protocol {
   Address, Config, ConfigId, Envelope, Layout, Members, Message, ServerId, Snapshot, to_server,
 }
 import ./replica { Replica }
+import ./watch { Watch }
 
 pub type Server {
   pub readonly id: ServerId,
@@ -12,11 +13,15 @@ pub type Server {
   pub readonly replica: Replica?,
   // A frozen member's log, kept in case this server is named in the successor.
   pub readonly snapshot: Snapshot? = none,
+  // Only a head that isn't frozen has one. It's the only field that a restart loses.
+  pub readonly watch: Watch? = none,
 }
 
 pub type Input =
   | message(from: Address, Message)
-  | beat  // Its timer has fired.
+  | beat                 // Its timer has fired.
+  | suspicion(ServerId)  // Its failure detector blames a member of the next chain.
+  | restart
 
 pub fn Server.new(id: ServerId, layout: Layout) -> Server {
   if id.number >= layout.members { return Server { id, layout, replica: none } }
@@ -25,9 +30,18 @@ pub fn Server.new(id: ServerId, layout: Layout) -> Server {
 }
 
 pub fn Server.handle(edit self, input: Input) -> List<Envelope> {
+  @refresh_watch()
   match input {
     :message(from, message) => @receive(from, message)
-    :beat => @beat()
+    :beat => @beat() + @drive_repair()
+    :suspicion(id) => {
+      if edit @watch is some(watch) { watch.suspect(id) }
+      []
+    }
+    :restart => {
+      @watch = none
+      []
+    }
   }
 }
 
@@ -60,7 +74,12 @@ fn Server.receive(edit self, from: Address, message: Message) -> List<Envelope> 
       @keep(snapshot)
       [Envelope { to: manager, message: :copied(snapshot.config.id, snapshot.log.size) }]
     }
-    :acknowledged(_) | :status(_) | :copied(_, _) => []
+    :status(frozen) => {
+      if from is :server(id) and edit @watch is some(watch) { watch.hear(id, frozen) }
+      []
+    }
+    :copied(id, size) => if from is :server(holder) { @confirm_copy(holder, id, size) } else { [] }
+    :acknowledged(_) => []
   }
 }
 
@@ -120,4 +139,38 @@ fn Server.beat(self) -> List<Envelope> {
   }
 
   mail
+}
+
+// Keeps the watch on the latest configuration that this chain has committed for the next one.
+fn Server.refresh_watch(edit self) {
+  if @replica is some(replica) and replica.is_active_head() {
+    if @watch?.config.id != replica.neighbor.id { @watch = Watch(replica.neighbor, @layout) }
+  } else {
+    @watch = none
+  }
+}
+
+// Each beat asks again for what the repair still needs, which also makes up for lost messages.
+fn Server.drive_repair(edit self) -> List<Envelope> {
+  edit watch = @watch else return []
+  watch.beat()
+  if not watch.needs_repair() or @replica?.proposal() is not none { return [] }
+
+  id = watch.config.id
+  var mail = watch.config.members.map(member => to_server(member, :freeze(id)))
+  if watch.source() is some(source) and watch.replacement() is some(members) {
+    mail.push(to_server(source, :send_copy(id, members)))
+  }
+
+  mail
+}
+
+// Proposes the successor to this server's own chain, once all of its members hold the frozen log.
+fn Server.confirm_copy(edit self, holder: ServerId, id: ConfigId, size: Size) -> List<Envelope> {
+  edit watch = @watch else return []
+  edit replica = @replica else return []
+  if id != replica.neighbor.id { return [] }
+
+  members = watch.confirm_copy(holder, size) else return []
+  replica.appoint(Config { id: id.successor(), members, inherited: size })
 }

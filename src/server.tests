@@ -72,3 +72,32 @@ test "a frozen tail goes on announcing the next chain's members to its whole poo
   _ = tail.hear(:freeze(config_of(0, 0, [1]).id))
   expect tail.handle(:beat) == [1, 2, 3, 4, 5].map(n => to_server(b(n), :announce(first)))
 }
+
+fn Server.hear_from(edit self, from: ServerId, message: Message) -> List<Envelope> {
+  @handle(:message(:server(from), message))
+}
+
+test "a manager freezes, has the log copied, and announces the successor once it's committed" {
+  var head = Server(a(1), Layout {})
+  _ = head.handle(:suspicion(b(2)))
+  mail = head.handle(:beat)
+  expect first.members.all(id => mail.has(to_server(id, :freeze(first.id))))
+
+  second = config_of(1, 1, [1, 3, 4], inherited: 6)
+  _ = head.hear_from(b(3), :status(first.id))
+  expect head.handle(:beat).has(to_server(b(3), :send_copy(first.id, second.members)))
+
+  for id in second.members { _ = head.hear_from(id, :copied(first.id, 6)) }
+  expect head.replica?.proposal() == second
+  expect head.handle(:beat).has(to_server(b(4), :announce(first)))
+
+  _ = head.hear_from(a(3), :committed(config_of(0, 0, [1]).id, 2))
+  expect head.handle(:beat).has(to_server(b(4), :announce(second)))
+}
+
+test "a manager that's frozen, or has restarted, drops its suspicion" {
+  var head = Server(a(1), Layout {})
+  _ = head.handle(:suspicion(b(2)))
+  _ = head.handle(each(Input.restart, :message(:center, :freeze(config_of(0, 0, [1]).id))))
+  expect not head.handle(:beat).any(envelope => envelope.message is :freeze(_))
+}
