@@ -68,6 +68,9 @@ pub fn Layout.next(self, chain: Chain) -> Chain {
   if chain + 1 >= @chains { 0 } else { chain + 1 }
 }
 
+// The chain that stores a circuit.
+pub fn Layout.home_of(self, circuit: Size) -> Chain { circuit % @chains }
+
 pub fn Layout.pool(self, chain: Chain) -> List<ServerId> {
   List.filled_by(@members + @spares, number => ServerId { chain, number })
 }
