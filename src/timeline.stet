@@ -1,0 +1,108 @@
+// What happened in a run, step by step. A server's steps are worked out by looking at it before and
+// after each input, so that its own rules don't have to report anything.
+import ./protocol { Config, ConfigId, Receipt, ServerId, chain_name }
+import ./scenario { Action }
+import ./server { Server }
+
+pub type Event =
+  | cue(Action)
+  | unwatched(ServerId)  // The script cast suspicion on a server that no manager is watching.
+  | acknowledged(Receipt)
+  | suspects(ServerId, member: ServerId, is_up: Bool)
+  | takes_over(ServerId, ConfigId)
+  | freezes(ServerId, ConfigId, size: Size)
+  | copies(ServerId, ConfigId, size: Size)
+  | proposes(ServerId, Config)
+  | commits(ServerId, Config)
+  | joins(ServerId, ConfigId, size: Size)
+
+pub data Step { at: Int, event: Event }
+
+// The little of a server's state that's needed to tell what it has just done.
+pub data Glance {
+  config: ConfigId?,
+  frozen: ConfigId?,
+  snapshot: (ConfigId, Size)?,
+  repairing: ConfigId?,
+  suspects: List<ServerId>,
+  proposal: ConfigId?,
+}
+
+pub fn glance_at(server: Server) -> Glance {
+  var glance = Glance {
+    config: server.replica?.config.id,
+    frozen: server.frozen_config(),
+    snapshot: server.snapshot.map(kept => (kept.config.id, kept.log.size)),
+    repairing: none,
+    suspects: [],
+    proposal: none,
+  }
+
+  if server.watch is some(watch) and watch.needs_repair() {
+    glance.repairing = watch.config.id
+    glance.suspects = watch.suspects()
+    glance.proposal = server.replica?.proposal()?.id
+  }
+
+  glance
+}
+
+pub fn events_since(before: Glance, server: Server, down: Set<ServerId>) -> List<Event> {
+  after = glance_at(server)
+  var events = List<Event>()
+  if server.replica is some(replica) {
+    id = replica.config.id
+    if after.config != before.config { events.push(:joins(server.id, id, replica.log.size)) }
+    if replica.is_frozen and before.frozen != id {
+      events.push(:freezes(server.id, id, replica.log.size))
+    }
+
+    if after.proposal is not none
+        and after.proposal != before.proposal
+        and replica.proposal() is some(config) {
+      events.push(:proposes(server.id, config))
+    }
+  }
+
+  if after.snapshot != before.snapshot and after.snapshot is some((id, size)) {
+    events.push(:copies(server.id, id, size))
+  }
+
+  if after.repairing is some(id) {
+    is_new = before.repairing != id
+    if is_new and after.suspects.is_empty() { events.push(:takes_over(server.id, id)) }
+    for member in after.suspects {
+      if is_new or not before.suspects.has(member) {
+        events.push(:suspects(server.id, member, not down.has(member)))
+      }
+    }
+  }
+
+  events
+}
+
+pub fn Event.is_write(self) -> Bool { self is :cue(:assign(_, _)) | :acknowledged(_) }
+
+pub fn Event.sentence(self) -> Text {
+  match self {
+    :cue(:assign(circuit, customer)) => "the center asks for circuit {circuit} to go to {customer}"
+    :cue(:crash(id)) => "{id} crashes"
+    :cue(:restart(id)) => "{id} restarts"
+    :cue(:suspect(id)) => "an alarm blames {id}"
+    :cue(:isolate(id, length)) => "{id} is cut off for {length} ms"
+    :cue(:flaky(percent, length)) => "the network mishandles {percent}% of messages for {length} ms"
+    :unwatched(id) => "no manager is watching {id}"
+    :acknowledged(receipt) =>
+      "{receipt.config} acknowledges circuit {receipt.write.circuit} for {receipt.write.customer}"
+    :suspects(id, member, true) => "{id} suspects {member}, which is in fact up"
+    :suspects(id, member, false) => "{id} suspects {member}"
+    :takes_over(id, config) => "{id} finds {config} frozen, and takes over its repair"
+    :freezes(id, config, size) => "{id} freezes {config} at {entries(size)}"
+    :copies(id, config, size) => "{id} holds a copy of {config} with {entries(size)}"
+    :proposes(id, config) => "{id} proposes {config}"
+    :commits(id, config) => "chain {chain_name(id.chain)} commits {config}"
+    :joins(id, config, size) => "{id} joins {config} with {entries(size)}"
+  }
+}
+
+fn entries(count: Size) -> Text { count.with_noun("entry", "entries") }
