@@ -2,6 +2,7 @@
 import random
 import ./center { Center, Submission }
 import ./cluster { Cluster, Ticket }
+import ./diagnosis { Finding }
 import ./protocol { Address, Config, Layout, ServerId }
 import ./scenario { Action, Percent, Scenario }
 import ./timeline { Event, Step, events_since, glance_at }
@@ -42,6 +43,10 @@ pub fn play(scenario: Scenario, seed: Int) -> Simulation {
   var simulation = Simulation(scenario, seed)
   simulation.run_until_quiet(quiet_time(scenario.layout))
   simulation
+}
+
+pub fn Simulation.findings(self) -> List<Finding> {
+  diagnosis.examine(@official, @cluster.servers, @down)
 }
 
 // On a sound network, servers repeat the same messages at every beat until something changes. So

@@ -1,0 +1,70 @@
+// Says how each chain stands once a run has gone quiet, and why a broken one isn't repaired.
+import ./protocol { Config, ServerId }
+import ./server { Server }
+
+pub type Standing =
+  | serving
+  | frozen
+  | down
+  | unaware  // It's up, but nobody is left to tell it that it's a member.
+
+pub data Member { id: ServerId, standing: Standing }
+
+pub type Condition =
+  | working
+  | repairable  // A run never ends like this, since the repair would have been made.
+  | waiting     // Its manager's chain is broken too, so can't commit a replacement.
+  | lost        // No member is up, so there's no log to copy.
+
+pub data Finding { config: Config, members: List<Member>, condition: Condition }
+
+// `official` has each chain's latest committed configuration, in the order of the ring.
+pub fn examine(
+  official: [Config],
+  servers: Map<ServerId, Server>,
+  down: Set<ServerId>,
+) -> List<Finding> {
+  chains = official.map(config => {
+    config.members.map(id => Member {
+      id,
+      standing: standing_of(servers[id], config, down.has(id)),
+    })
+  })
+
+  List.filled_by(official.size, chain => Finding {
+    config: official[chain],
+    members: chains[chain],
+    condition: condition_of(chains[chain], chains[manager_of(chain, chains.size)]),
+  })
+}
+
+pub fn manager_of(chain: Int, chains: Int) -> Int {
+  if chain == 0 { chains - 1 } else { chain - 1 }
+}
+
+fn standing_of(server: Server, config: Config, is_down: Bool) -> Standing {
+  if is_down { return :down }
+  if server.replica?.config.id != config.id { return :unaware }
+  if server.frozen_config() == config.id { :frozen } else { :serving }
+}
+
+fn condition_of(members: [Member], managers: [Member]) -> Condition {
+  if can_commit(members) { return :working }
+  if members.all(member => member.standing == :down) { return :lost }
+  if can_commit(managers) { :repairable } else { :waiting }
+}
+
+// An entry has to pass through every member.
+fn can_commit(members: [Member]) -> Bool { members.all(member => member.standing == :serving) }
+
+pub type Verdict =
+  | healthy
+  | partly_stuck  // Some chains work, but none of those can repair the rest.
+  | stopped       // No chain works, so none can authorize a repair.
+
+pub fn verdict_on(findings: [Finding]) -> Verdict {
+  require findings.all(finding => finding.condition != :repairable)
+
+  if findings.all(finding => finding.condition == :working) { return :healthy }
+  if findings.any(finding => finding.condition == :working) { :partly_stuck } else { :stopped }
+}

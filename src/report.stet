@@ -1,0 +1,90 @@
+// The text that a run prints.
+import ./diagnosis { Finding, Standing, manager_of, verdict_on }
+import ./protocol { chain_name, server_names }
+import ./simulation { Simulation }
+
+pub fn report(run: Simulation, shows_writes: Bool) -> Text {
+  findings = run.findings()
+  var text = section("Timeline", timeline_lines(run, shows_writes))
+  text += section("Repair order", repair_lines(run))
+  text += section("Chains", findings.flat_map(finding => chain_lines(run, finding)))
+  if shows_writes {
+    text += section("Circuits, as acknowledged", circuit_lines(run))
+  }
+
+  text += "Writes acknowledged: {run.center.acknowledged} of {run.center.requested}\n"
+  text + "{verdict_line(findings)}\n"
+}
+
+fn section(title: Str, lines: [Text]) -> Text {
+  var text = "{title}\n"
+  if lines.is_empty() { text.add("  none\n") }
+  for line in lines { text.add("  {line}\n") }
+  text + "\n"
+}
+
+fn timeline_lines(run: Simulation, shows_writes: Bool) -> List<Text> {
+  steps = run.timeline.filter(step => shows_writes or not step.event.is_write())
+  last = steps.last() else return []
+  width = "{last.at}".size
+  steps.map(step => "{"{step.at}".pad_start(width)} ms  {step.event.sentence()}")
+}
+
+fn repair_lines(run: Simulation) -> List<Text> {
+  layout = run.cluster.layout
+  var current = List.filled_by(layout.chains, chain => layout.first_config(chain))
+  var lines = List<Text>()
+  for step in run.timeline {
+    :commits(id, config) = step.event else continue
+    replaced = replace(edit current[config.id.chain], config)
+    lines.push(
+      "{lines.size + 1}. at {step.at} ms, {chain_name(id.chain)} replaced {replaced} with {config}"
+    )
+  }
+
+  lines
+}
+
+fn chain_lines(run: Simulation, finding: Finding) -> List<Text> {
+  chain = finding.config.id.chain
+  manager = chain_name(manager_of(chain, run.cluster.layout.chains))
+  obstacle = match finding.condition {
+    :working => return ["{finding.config} works"]
+    :waiting => "only chain {manager} can authorize its repair, and {manager} is broken too"
+    :lost => "no member is up, so there's no log to copy"
+    :repairable => panic("the run ended before a repair that could be made")
+  }
+
+  var lines: List<Text> = ["{finding.config} is stuck: {obstacle}"]
+  for (standing, label) in [
+    (Standing.down, "down"),
+    (:frozen, "frozen"),
+    (:unaware, "never told of it"),
+  ] {
+    ids = finding.members.filter(member => member.standing == standing).map(member => member.id)
+    if not ids.is_empty() { lines.push("    {label}: {server_names(ids)}") }
+  }
+
+  waiting = run.center.unacknowledged(chain)
+  if waiting > 0 { lines.push("    unacknowledged writes: {waiting}") }
+  lines
+}
+
+fn circuit_lines(run: Simulation) -> List<Text> {
+  run.center.circuits.keys().sorted().map(circuit => {
+    home = chain_name(run.cluster.layout.home_of(circuit))
+    "{circuit} {run.center.circuits[circuit]}, on chain {home}"
+  })
+}
+
+fn verdict_line(findings: [Finding]) -> Text {
+  match verdict_on(findings) {
+    :healthy => "HEALTHY: every chain works."
+    :stopped => "STOPPED: no chain can authorize a repair, so no chain takes writes."
+    :partly_stuck => {
+      stuck = findings.filter(finding => finding.condition != :working)
+      names = stuck.map(finding => chain_name(finding.config.id.chain)).join(", ")
+      "STUCK: {names} can't be repaired. The other chains still take writes."
+    }
+  }
+}
