@@ -2,6 +2,8 @@ import cli
 import io
 import system
 import ./diagnosis { verdict_on }
+import ./generator { FaultCount }
+import ./protocol { ChainCount, Layout, MemberCount, SpareCount }
 import ./report { report }
 import ./scenario
 import ./simulation
@@ -18,13 +20,23 @@ import ./simulation
 type Command =
   // play a scenario, and show the repairs or why they're stuck
   | run(scenario: cli.FileOrDash, Run)
+  | generate(Generate)  // print a random scenario
 
 data Run {
   seed: Int = 1,  // decides the network's delays and losses
   writes: Bool,   // also show each write, and the circuits
 }
 
+data Generate {
+  seed: Int = 1,             // decides the scenario
+  faults: FaultCount = 8,    // how many crashes, alarms and network faults
+  chains: ChainCount = 3,    // how many chains are in the ring
+  members: MemberCount = 3,  // how many servers are in each chain
+  spares: SpareCount = 2,    // how many more each chain has in reserve
+}
+
 Command is cli.Cli
+Generate is cli.Cli
 Run is cli.Cli
 
 const stuck_code = 1
@@ -59,9 +71,15 @@ fn run(file: cli.FileOrDash, options: Run) -> u8 {
   print(report(played, options.writes), if is_healthy { 0 } else { stuck_code })
 }
 
+fn generate(options: Generate) -> u8 {
+  layout = Layout { chains: options.chains, members: options.members, spares: options.spares }
+  print(generator.generate(layout, options.faults, options.seed).script(), 0)
+}
+
 fn main() -> u8 {
   command = cli.read<Command>("chains") catch e { return cli.report(e) }
   match command {
     :run(file, options) => run(file, options)
+    :generate(options) => generate(options)
   }
 }

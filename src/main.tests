@@ -47,3 +47,12 @@ test "bad input exits with 2" with scenarios {
     expect run_on([255]) == refusal("the scenario isn't UTF-8")
   })
 }
+
+test "a generated scenario can be run" with scenarios {
+  with_tool(() => {
+    script = run_command("generate --chains 2 --members 1 --spares 0 --faults 0").stdout
+    expect script.starts_with("chains 2\nmembers 1\nspares 0\n")
+    expect run_on(script).stdout.ends_with("4 of 4\nHEALTHY: every chain works.\n")
+    expect run_command("generate --chains 1").exit_code == 2
+  })
+}

@@ -1,3 +1,6 @@
+import ./generator
+import ./protocol { Chain, Write }
+
 fn played(script: Str, seed: Int) -> Simulation { play(scenario.parse(script), seed) }
 
 fn Simulation.repairs(self) -> List<Text> {
@@ -49,4 +52,83 @@ test "the seed decides the run" {
   script = "at 0 flaky 30% for 1000\nat 100 crash a2\nat 100 assign 3 acme"
   expect played(script, 1).timeline == played(script, 1).timeline
   expect played(script, 1).timeline != played(script, 2).timeline
+}
+
+type SmallLayout = Layout where it.chains <= 4 and it.members <= 3 and it.spares <= 2
+type FewFaults = Int where 0 <= it <= 12
+
+// The script's writes for one chain, in the order that they're asked for.
+fn writes_for(script: Scenario, chain: Chain) -> List<Write> {
+  var writes = List<Write>()
+  for cue in script.cues {
+    if cue.action is :assign(circuit, customer) {
+      writes.push(Write { id: writes.size, circuit, customer })
+    }
+  }
+
+  writes.filter(write => write.circuit % script.layout.chains == chain)
+}
+
+// Each member of a working chain holds each write once, and each circuit's writes in order.
+fn expect_all_stored(run: Simulation, script: Scenario, config: Config) {
+  wanted = writes_for(script, config.id.chain)
+  for id in config.members {
+    replica = run.cluster.servers[id].replica else panic("a working member has joined")
+    stored = replica.log.filter_map(entry => if entry is :assign(write) { write } else { none })
+    expect stored.sorted_by(write => write.circuit) == wanted.sorted_by(write => write.circuit)
+  }
+
+  for write in wanted {
+    last = wanted.last_where(other => other.circuit == write.circuit)
+    expect run.center.circuits.get(write.circuit) == last?.customer
+  }
+}
+
+// Tries the diagnosis against what the ring really does when it's given more time and more writes.
+fn expect_final(edit run: Simulation) {
+  findings = run.findings()
+  layout = run.cluster.layout
+  for chain in 0..layout.chains {
+    run.schedule(0, :cue(:assign(1000 * layout.chains + chain, "probe")))
+  }
+
+  steps_before = run.timeline.size
+  run.run_until_quiet(3 * quiet_time(layout))
+  expect run.timeline[steps_before..].all(step => step.event.is_write())
+  expect run.findings() == findings
+  for chain, finding in findings {
+    expect (run.center.unacknowledged(chain) == 0) == (finding.condition == :working)
+  }
+}
+
+fn expect_sound_ending(script: Scenario, seed: Int) -> diagnosis.Verdict {
+  var run = play(script, seed)
+  for finding in run.findings() {
+    expect finding.condition != :repairable
+    if finding.condition == :working { expect_all_stored(run, script, finding.config) }
+  }
+
+  expect_final(edit run)
+  diagnosis.verdict_on(run.findings())
+}
+
+test "whatever overlaps, all that can be repaired is, and the verdict is true" (
+  layout: SmallLayout,
+  faults: FewFaults,
+  seed: Int,
+) {
+  set_time_limit(120s)
+  _ = expect_sound_ending(generator.generate(layout, faults, seed), seed)
+}
+
+test "generated scenarios end in every verdict" {
+  set_time_limit(120s)
+  var verdicts = Set<diagnosis.Verdict>()
+  for seed in 0..30 {
+    for members in 1..=2 {  // A chain of two is seldom lost.
+      verdicts.add(expect_sound_ending(generator.generate(Layout { members }, 10, seed), seed))
+    }
+  }
+
+  expect verdicts == Set.of(diagnosis.Verdict.all)
 }
