@@ -3,6 +3,7 @@
 // The head orders the entries, and each member stores them before it passes them on. An entry is
 // committed once the tail has it. So any one member holds all that's committed, and freezing any
 // one member stops the chain from committing more than that member holds.
+import ./conduct { adds_appointment, continues, may_advance, vouches, vouches_for_all }
 import ./protocol { Batch, Config, Entry, Envelope, Receipt, Write, to_server }
 
 pub type Replica {
@@ -16,6 +17,8 @@ pub type Replica {
   pub readonly is_frozen: Bool = false,
   write_ids: Set<Int>,
 }
+  claim @position < @config.members.size
+  claim @committed <= @log.size and @log[..@committed].has(:appoint(@neighbor))
 
 // Every member starts with the same log, so all of it counts as committed.
 pub fn Replica.new(config: Config, position: Size, take log: List<Entry>) -> Replica {
@@ -28,6 +31,8 @@ pub fn Replica.new(config: Config, position: Size, take log: List<Entry>) -> Rep
 }
 
 fn last_appointment(entries: [Entry]) -> Config? {
+  claim if result is some(config) { entries.has(:appoint(config)) }
+
   for entry in reverse entries {
     if entry is :appoint(config) { return config }
   }
@@ -52,6 +57,8 @@ pub fn Replica.freeze(edit self) { @is_frozen = true }
 
 // Orders a new write. A retry is acknowledged again if it's committed, and is never stored twice.
 pub fn Replica.submit(edit self, write: Write) -> List<Envelope> {
+  claim may_advance(old self, self, :write(write)) and vouches_for_all(self, result)
+
   if not @is_active_head() { return [] }
   if not @write_ids.has(write.id) { return @append([:assign(write)], @committed) }
 
@@ -61,6 +68,10 @@ pub fn Replica.submit(edit self, write: Write) -> List<Envelope> {
 
 // Orders a configuration for the next chain, unless the log already has one for that epoch.
 pub fn Replica.appoint(edit self, config: Config) -> List<Envelope> {
+  claim identical(self, old self) or adds_appointment(old self, self, config)
+  claim continues(old self, self) and (@committed == old @committed or @is_tail())
+  claim vouches_for_all(self, result)
+
   if not @is_active_head() { return [] }
   if @log.any(entry => entry is :appoint(other) and other.id == config.id) { return [] }
   @append([:appoint(config)], @committed)
@@ -68,6 +79,8 @@ pub fn Replica.appoint(edit self, config: Config) -> List<Envelope> {
 
 // Stores what's new in a batch. A repeat is passed on too, since it may have been lost further on.
 pub fn Replica.accept(edit self, batch: Batch) -> List<Envelope> {
+  claim may_advance(old self, self, :forward(batch)) and vouches_for_all(self, result)
+
   if @is_frozen or batch.config != @config.id or batch.position != @position { return [] }
   if batch.start > @log.size { return [] }
 
@@ -86,12 +99,17 @@ pub fn Replica.commit(edit self, count: Size) {
 
 // The head repeats whatever it hasn't heard back about.
 pub fn Replica.resend(self) -> List<Envelope> {
+  claim vouches_for_all(self, result)
+
   if not @is_active_head() or @is_tail() or @committed == @log.size { return [] }
   [@forward(@committed)]
 }
 
 // Stores the entries, and then passes on the log from `start`, or at the tail commits it.
 fn Replica.append(edit self, entries: [Entry], start: Size) -> List<Envelope> {
+  claim @log == old @log + entries and vouches_for_all(self, result)
+  claim @committed == old @committed or @is_tail()
+
   @log.extend(entries)
   add_write_ids(edit @write_ids, entries)
   if not @is_tail() { return [@forward(start)] }
@@ -113,6 +131,8 @@ fn Replica.forward(self, start: Size) -> Envelope {
 }
 
 fn Replica.receipts(self, start: Size, end: Size) -> List<Envelope> {
+  claim if end <= @committed { vouches_for_all(self, result) }
+
   var mail = List<Envelope>()
   for index in start..end {
     if @log[index] is :assign(write) {

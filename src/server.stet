@@ -1,5 +1,6 @@
 // The rules that each server follows. A server takes one input at a time, and answers with the
 // messages that it sends. It has no clock, and assumes nothing about when or whether they arrive.
+import ./conduct { continues, may_change_replica, may_keep, may_send, may_step, vouches_for_all }
 import ./protocol {
   Address, Config, ConfigId, Envelope, Layout, Members, Message, ServerId, Snapshot, to_server,
 }
@@ -16,6 +17,16 @@ pub type Server {
   // Only a head that isn't frozen has one. It's the only field that a restart loses.
   pub readonly watch: Watch? = none,
 }
+  // A frozen server never accepts another write under its old configuration. It can only move on
+  // to a later one, and never goes back.
+  claim every method {
+    if old @replica is some(was) {
+      @replica is some(now)
+        and (now.config.id.epoch > was.config.id.epoch
+          or (now.config == was.config
+            and if was.is_frozen { now.is_frozen and now.log == was.log }))
+    }
+  }
 
 pub type Input =
   | message(from: Address, Message)
@@ -30,6 +41,8 @@ pub fn Server.new(id: ServerId, layout: Layout) -> Server {
 }
 
 pub fn Server.handle(edit self, input: Input) -> List<Envelope> {
+  claim may_step(old self, self, input) and may_send(self, input, result)
+
   @refresh_watch()
   match input {
     :message(from, message) => @receive(from, message)
@@ -52,6 +65,9 @@ pub fn Server.frozen_config(self) -> ConfigId? {
 }
 
 fn Server.receive(edit self, from: Address, message: Message) -> List<Envelope> {
+  claim may_step(old self, self, :message(from, message))
+  claim may_send(self, :message(from, message), result)
+
   match message {
     :write(write) => if edit @replica is some(replica) { replica.submit(write) } else { [] }
     :forward(batch) => if edit @replica is some(replica) { replica.accept(batch) } else { [] }
