@@ -3,7 +3,13 @@
 // The caller plays the network and the clock. It may deliver, repeat or drop any message, in any
 // order, and give any server a beat, a suspicion or a restart at any moment. It can't forge one
 // server's message to another.
-import ./protocol { Address, Envelope, Layout, ServerId, Write, to_server }
+import ./history { History }
+import ./protocol { Address, Envelope, Layout, Message, ServerId, Write, to_server }
+import ./safety {
+  first_history, first_history_is_sound, is_all_authorized, is_history_of, is_new, loses_no_write,
+  messages_in, never_forks, new_server_is_tracked, rules_follow, step_keeps_history,
+}
+import ./tracking { recorded }
 import ./server { Input, Server }
 
 // Names one message while it's in flight.
@@ -17,20 +23,50 @@ pub type Cluster {
   pub readonly in_flight: Map<Ticket, Packet> = Map(),
   // Tickets are given out in order, so those since an earlier reading are the new messages.
   pub readonly next_ticket: Ticket = 0,
+  sent: ProofOnly<List<Message>> = proof_only([]),
+  history: ProofOnly<History>,
 }
+  // Each configuration has at most one successor.
+  claim never_forks(@servers, @sent)
+
+  // A successor inherits every write that was acknowledged.
+  claim loses_no_write(@servers, @sent)
+
+  // Every configuration was committed by the chain before it in the ring.
+  claim @history.layout == @layout and is_all_authorized(@history, @servers, @sent)
+
+  // `sent` has every message that has ever been in flight.
+  claim every _, packet in @in_flight { @sent.has(packet.envelope.message) }
+  claim every method { (old @sent).is_prefix_of(@sent) }
+
+  claim is_history_of(@history, @servers, @sent)
 
 pub fn Cluster.new(layout: Layout) -> Cluster {
   var servers = Map<ServerId, Server>()
   for chain in 0..layout.chains {
-    for id in layout.pool(chain) { servers[id] = Server(id, layout) }
+    invariant every id, server in servers { server.id == id and is_new(server, layout) }
+
+    for id in layout.pool(chain) {
+      invariant every other, server in servers { server.id == other and is_new(server, layout) }
+
+      servers[id] = Server(id, layout)
+    }
   }
 
-  Cluster { layout, servers }
+  proof first_history_is_sound(layout)
+  prove every _, server in servers { tracking.tracks(first_history(layout), server) } by {
+    new_server_is_tracked(layout, server)
+  }
+
+  proof rules_follow(first_history(layout), servers, [])
+  Cluster { layout, servers, history: proof_only(first_history(layout)) }
 }
 
 // Sends a write from the operations center.
 pub fn Cluster.submit(edit self, head: ServerId, write: Write) {
-  @post(:center, [to_server(head, :write(write))])
+  post(edit @in_flight, edit @next_ticket, :center, [to_server(head, :write(write))])
+  @sent = proof_only(@sent + [:write(write)])
+  proof rules_follow(@history, @servers, @sent)
 }
 
 // Hands a message to its server. One for the center is taken by `remove`.
@@ -46,7 +82,7 @@ pub fn Cluster.remove(edit self, ticket: Ticket) -> ignorable Packet {
 
 pub fn Cluster.duplicate(edit self, ticket: Ticket) {
   packet = @in_flight.get(ticket) else panic("the message isn't in flight")
-  @post(packet.from, [packet.envelope])
+  post(edit @in_flight, edit @next_ticket, packet.from, [packet.envelope])
 }
 
 pub fn Cluster.beat(edit self, id: ServerId) { @run(id, :beat) }
@@ -58,14 +94,31 @@ pub fn Cluster.suspect(edit self, manager: ServerId, member: ServerId) {
 pub fn Cluster.restart(edit self, id: ServerId) { @run(id, :restart) }
 
 fn Cluster.run(edit self, id: ServerId, input: Input) {
+  proved require if input is :message(_, message) { @sent.has(message) }
+
+  spec before = @servers
   edit server = @servers.get(id) else panic("the server isn't in the layout")
   mail = server.handle(input)
-  @post(:server(id), mail)
+
+  proof step_keeps_history(@history, before, @servers, @sent, id, input, mail)
+  @history = proof_only(recorded(@history, before[id], @servers[id]))
+  @sent = proof_only(@sent + messages_in(mail))
+  proof rules_follow(@history, @servers, @sent)
+  post(edit @in_flight, edit @next_ticket, :server(id), mail)
 }
 
-fn Cluster.post(edit self, from: Address, take mail: List<Envelope>) {
+fn post(
+  edit in_flight: Map<Ticket, Packet>,
+  edit next_ticket: Ticket,
+  from: Address,
+  take mail: List<Envelope>,
+) {
+  claim every ticket, packet in in_flight {
+    (old in_flight).get(ticket) == packet or (old mail).has(packet.envelope)
+  }
+
   for envelope in take mail {
-    @in_flight[@next_ticket] = Packet { from, envelope }
-    @next_ticket += 1
+    in_flight[next_ticket] = Packet { from, envelope }
+    next_ticket += 1
   }
 }
