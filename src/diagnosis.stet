@@ -18,12 +18,28 @@ pub type Condition =
 
 pub data Finding { config: Config, members: List<Member>, condition: Condition }
 
+// Every member is up, has joined this configuration, and isn't frozen.
+spec fn is_whole(config: Config, servers: Map<ServerId, Server>, down: Set<ServerId>) -> Bool {
+  every id in config.members {
+    not down.has(id)
+      and servers.get(id) is some(server)
+      and server.replica is some(replica)
+      and replica.config.id == config.id
+      and not replica.is_frozen
+  }
+}
+
 // `official` has each chain's latest committed configuration, in the order of the ring.
 pub fn examine(
   official: [Config],
   servers: Map<ServerId, Server>,
   down: Set<ServerId>,
 ) -> List<Finding> {
+  claim result.size == official.size
+  claim every chain, finding in result {
+    (finding.condition == :working) == is_whole(official[chain], servers, down)
+  }
+
   chains = official.map(config => {
     config.members.map(id => Member {
       id,
@@ -64,6 +80,10 @@ pub type Verdict =
 
 pub fn verdict_on(findings: [Finding]) -> Verdict {
   require findings.all(finding => finding.condition != :repairable)
+  claim (result == :healthy) == every finding in findings { finding.condition == :working }
+  claim if findings.size > 0 {
+    (result == :stopped) == every finding in findings { finding.condition != :working }
+  }
 
   if findings.all(finding => finding.condition == :working) { return :healthy }
   if findings.any(finding => finding.condition == :working) { :partly_stuck } else { :stopped }
