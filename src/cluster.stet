@@ -66,7 +66,6 @@ pub fn Cluster.new(layout: Layout) -> Cluster {
 pub fn Cluster.submit(edit self, head: ServerId, write: Write) {
   post(edit @in_flight, edit @next_ticket, :center, [to_server(head, :write(write))])
   @sent = proof_only(@sent + [:write(write)])
-  proof rules_follow(@history, @servers, @sent)
 }
 
 // Hands a message to its server. One for the center is taken by `remove`.

@@ -129,8 +129,6 @@ pub proof fn stays_official(before: History, after: History, config: Config) {
 proof fn stays_sound_era(before: History, after: History, era: Era) {
   require extends(before, after), is_sound_era(before, era)
   claim is_sound_era(after, era)
-
-  stays_official(before, after, era.config)
 }
 
 // What an era has committed is in every later era of its chain, at the same index.
@@ -152,23 +150,10 @@ pub proof fn official_is_grounded(history: History, config: Config) {
   claim is_grounded(history, config)
 }
 
-proof fn still_hands_over(early: Era, late: Era, early_now: Era, late_now: Era) {
-  require hands_over(early, late), follows(early, early_now), follows(late, late_now)
-  claim hands_over(early_now, late_now)
-}
-
 proof fn all_still_hand_over(before: History, after: History) {
   require hands_over_all(before), extends(before, after)
   require every id, _ in after.eras { before.eras.has(id) }
   claim hands_over_all(after)
-
-  prove every a, early in after.eras {
-    every b, late in after.eras {
-      if a.chain == b.chain and a.epoch < b.epoch { hands_over(early, late) }
-    }
-  } by {
-    still_hands_over(before.eras[a], before.eras[b], early, late)
-  }
 }
 
 // An era that has begun may go on.

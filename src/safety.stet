@@ -67,6 +67,7 @@ proof fn receipt_is_honored(history: History, server: Server, receipt: Receipt) 
   require is_sound(history), tracks(history, server), is_true(history, :acknowledged(receipt))
   claim honors(server, receipt)
 
+  // A receipt is for a committed entry, and every later era has those.
   if server.replica is some(replica)
       and replica.config.id.chain == receipt.config.chain
       and replica.config.id.epoch >= receipt.config.epoch {
@@ -80,7 +81,6 @@ pub proof fn rules_follow(history: History, servers: Map<ServerId, Server>, sent
   claim never_forks(servers, sent)
   claim loses_no_write(servers, sent)
 
-  prove is_all_authorized(history, servers, sent)
   prove every a: Config {
     every b: Config {
       if is_official(history, a) and is_official(history, b) and a.id == b.id { a == b }

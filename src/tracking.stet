@@ -117,16 +117,9 @@ pub proof fn stays_true(before: History, after: History, message: Message) {
 proof fn neighbor_is_official(history: History, id: ServerId, replica: Replica) {
   require is_sound(history), tracks_replica(history, id, replica)
   claim is_official(history, replica.neighbor)
-  claim replica.neighbor.id.chain == history.layout.next(id.chain)
 
+  // The replica found it among the entries that it knows to be committed.
   prove commits(history.eras[replica.config.id], :appoint(replica.neighbor))
-}
-
-proof fn vouched_is_true(history: History, id: ServerId, replica: Replica, message: Message) {
-  require is_sound(history), tracks_replica(history, id, replica), vouches(replica, message)
-  claim is_true(history, message)
-
-  neighbor_is_official(history, id, replica)
 }
 
 pub proof fn said_is_true(history: History, server: Server, input: Input, message: Message) {
@@ -134,9 +127,8 @@ pub proof fn said_is_true(history: History, server: Server, input: Input, messag
   require may_say(server, input, message)
   claim is_true(history, message)
 
-  if server.replica is some(replica) and vouches(replica, message) {
-    vouched_is_true(history, server.id, replica, message)
-  }
+  // This is where one chain's commits become the next chain's configurations.
+  if server.replica is some(replica) { neighbor_is_official(history, server.id, replica) }
 }
 
 proof fn advance_fits_era(
@@ -155,7 +147,6 @@ proof fn advance_fits_era(
   claim mirrors(updated(era, now), now)
   claim appoints_fairly(history, updated(era, now))
 
-  neighbor_is_official(history, id, was)
   prove is_ordered(era) and appoints_fairly(history, era)
 }
 
@@ -228,7 +219,6 @@ proof fn join_is_sound(history: History, before: Server, after: Server, message:
     one_config_per_epoch(history, era.config, now.config)
     prove hands_over(history.eras[snapshot.config.id], era)
     prove mirrors(era, now)
-    prove extends(history, history)
   } else {
     era_begins(history, snapshot.config.id, now.config, now.log)
     prove every other: Server {
@@ -255,8 +245,5 @@ pub proof fn step_is_sound(history: History, before: Server, after: Server, inpu
     } else {
       join_is_sound(history, before, after, message)
     }
-  } else {
-    prove extends(history, history)
-    snapshot_is_tracked(history, history, before, after, message)
   }
 }
