@@ -14,7 +14,7 @@ pub type Server {
   pub readonly replica: Replica?,
   // A frozen member's log, kept in case this server is named in the successor.
   pub readonly snapshot: Snapshot? = none,
-  // Only a head that isn't frozen has one. It's the only field that a restart loses.
+  // Only a head that isn't frozen acts on this. It's the only field that a restart loses.
   pub readonly watch: Watch? = none,
 }
   // A frozen server never accepts another write under its old configuration. It can only move on
