@@ -1,5 +1,8 @@
 // Values that several modules' tests share.
-import ./protocol { Chain, Config, ConfigId, ServerId, Write }
+import random
+import ./generator
+import ./protocol { Chain, Config, ConfigId, Layout, ServerId, Write }
+import ./scenario { Action, Cue, Scenario }
 
 // These count from 1, as the servers' names do.
 pub fn a(number: Int) -> ServerId { ServerId { chain: 0, number: number - 1 } }
@@ -11,3 +14,28 @@ pub fn config_of(chain: Chain, epoch: Size, numbers: [Int], inherited: Size = 1)
 }
 
 pub fn sample_write(id: Size) -> Write { Write { id, circuit: id, customer: "acme" } }
+
+pub type SmallLayout = Layout where it.chains <= 4 and it.members <= 3 and it.spares <= 2
+pub type FewFaults = Int where 0 <= it <= 12
+
+// A generated scenario, with what only a person would write: cues out of order or at the same time,
+// restarts of servers that are up, outages that overlap or have no length, and any share of loss.
+pub fn rough_scenario(layout: Layout, faults: FewFaults, seed: Int) -> Scenario {
+  var script = generator.generate(layout, faults, seed), rng = random.new(seed)
+  for _ in 0..faults {
+    near = script.cues[rng.below(script.cues.size)].at
+    id = ServerId { chain: rng.below(layout.chains), number: rng.below(layout.members) }
+    length = 100 * rng.below(4)
+    action: Action = match rng.below(6) {
+      0..=2 => :restart(id)
+      3 => :suspect(id)
+      4 => :isolate(id, length)
+      else => :flaky(25 * rng.below(5), length)
+    }
+
+    script.cues.push(Cue { at: near + 50 * rng.below(8), action })
+  }
+
+  rng.shuffle(edit script.cues)
+  script
+}

@@ -84,17 +84,20 @@ fn Simulation.schedule(edit self, delay: Int, take happening: Happening) {
 }
 
 fn Simulation.run_until_quiet(edit self, quiet: Int) {
-  while @now <= @busy_until + quiet {
-    next = @agenda.pop(comes_first) else panic("there's always another beat")
-    @now = next.at
-    match next.happening {
-      :cue(action) => @act(action)
-      :arrival(ticket) => @arrive(ticket)
-      :beat(node) => @beat(node)
-    }
+  while @now <= @busy_until + quiet { @step() }
+}
 
-    @send_new_messages()
+// Moves the clock on to the next cue, arrival or beat, and plays it.
+fn Simulation.step(edit self) {
+  next = @agenda.pop(comes_first) else panic("there's always another beat")
+  @now = next.at
+  match next.happening {
+    :cue(action) => @act(action)
+    :arrival(ticket) => @arrive(ticket)
+    :beat(node) => @beat(node)
   }
+
+  @send_new_messages()
 }
 
 fn Simulation.act(edit self, action: Action) {

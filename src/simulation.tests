@@ -1,5 +1,9 @@
 import ./generator
-import ./protocol { Chain, Write }
+import ./cluster { Packet }
+import ./protocol { Chain, Envelope, Write, to_server }
+import ./samples { FewFaults, SmallLayout, rough_scenario }
+import ./scenario { Cue }
+import ./server { Input, Server }
 
 fn played(script: Str, seed: Int) -> Simulation { play(scenario.parse(script), seed) }
 
@@ -53,9 +57,6 @@ test "the seed decides the run" {
   expect played(script, 1).timeline == played(script, 1).timeline
   expect played(script, 1).timeline != played(script, 2).timeline
 }
-
-type SmallLayout = Layout where it.chains <= 4 and it.members <= 3 and it.spares <= 2
-type FewFaults = Int where 0 <= it <= 12
 
 // The script's writes for one chain, in the order that they're asked for.
 fn writes_for(script: Scenario, chain: Chain) -> List<Write> {
@@ -131,4 +132,221 @@ test "generated scenarios end in every verdict" {
   }
 
   expect verdicts == Set.of(diagnosis.Verdict.all)
+}
+
+// Follows a run with nodes of its own, and gives each just the inputs that README.md and NOTES.md
+// say that it gets. It takes no constant or helper from the simulator.
+type Shadow {
+  servers: Map<ServerId, Server>,
+  center: Center,
+  script: List<Cue>,  // In the order that they're due.
+  played: Size = 0,
+  now: Int = 0,
+  last_beats: Map<Address, Int> = Map(),
+  deadlines: Map<Ticket, Deadline> = Map(),
+  fates: Fates = Fates {},
+}
+
+data Deadline { sent_at: Int, max_delay: Int, is_alone: Bool }
+
+// What became of the messages that were sent while the network was flaky.
+data Fates { sent: Int = 0, lost: Int = 0, repeated: Int = 0, held_up: Int = 0, max_delay: Int = 0 }
+
+fn Shadow.is_down(self, id: ServerId) -> Bool {
+  latest =
+    @script[..@played].last_where(cue => cue.action == :crash(id) or cue.action == :restart(id))
+  latest?.action == :crash(id)
+}
+
+fn Shadow.is_cut_off(self, node: Address) -> Bool {
+  @script[..@played].any(cue => {
+    cue.action is :isolate(id, length) and node == :server(id) and @now < cue.at + length
+  })
+}
+
+fn Shadow.is_flaky(self) -> Bool {
+  @script[..@played].any(cue => {
+    cue.action is :flaky(percent, length) and percent > 0 and @now < cue.at + length
+  })
+}
+
+fn from_center(submissions: [Submission]) -> List<Packet> {
+  submissions.map(sent => Packet {
+    from: :center,
+    envelope: to_server(sent.head, :write(sent.write)),
+  })
+}
+
+fn Shadow.give(edit self, id: ServerId, input: Input) -> List<Packet> {
+  if @is_down(id) { return [] }
+  @servers[id].handle(input).map(envelope => Packet { from: :server(id), envelope })
+}
+
+fn Shadow.act(edit self, action: Action) -> List<Packet> {
+  expect @script[@played] == Cue { at: @now, action }
+  @played += 1
+  match action {
+    :assign(circuit, customer) => from_center(@center.assign(circuit, customer))
+    :restart(id) => @give(id, :restart)
+    :suspect(member) => {
+      for id in @servers.keys() {
+        replica = @servers[id].replica else continue
+        if replica.position == 0
+            and not replica.is_frozen
+            and replica.neighbor.members.has(member) {
+          expect @give(id, :suspicion(member)).is_empty()
+        }
+      }
+
+      []
+    }
+    :crash(_) | :isolate(_, _) | :flaky(_, _) => []
+  }
+}
+
+fn Shadow.arrive(edit self, ticket: Ticket, packet: Packet) -> List<Packet> {
+  deadline = @deadlines.swap_remove(ticket) else panic("nobody sent this message")
+  delay = @now - deadline.sent_at
+  expect 1 <= delay <= deadline.max_delay
+  if delay > 10 and deadline.is_alone { @fates.held_up += 1 }
+  @fates.max_delay = max(@fates.max_delay, delay)
+
+  Envelope { to, message } = packet.envelope
+  match to {
+    :center => from_center(@center.receive(message))
+    :server(id) => if @is_cut_off(to) { [] } else { @give(id, :message(packet.from, message)) }
+  }
+}
+
+fn Shadow.beat(edit self, node: Address) -> List<Packet> {
+  expect if @last_beats.get(node) is some(last) { @now == last + 50 } else { @now <= 50 }
+  @last_beats[node] = @now
+  match node {
+    :center => from_center(@center.beat())
+    :server(id) => @give(id, :beat)
+  }
+}
+
+// Compares what a node has just sent with what the network is carrying of it.
+fn Shadow.expect_carried(edit self, sent: [Packet], carried: [(Ticket, Packet)]) {
+  is_flaky = @is_flaky()
+  expected = sent.filter(packet => not @is_cut_off(packet.from))
+  packets = carried.map(((_, packet)) => packet)
+  if is_flaky {
+    expect packets.all(
+      packet => packets.count(other => other == packet)
+        <= 2 * expected.count(other => other == packet)
+    )
+    @fates.sent += expected.size
+    @fates.lost += expected.count(packet => not packets.has(packet))
+    @fates.repeated += expected.count(packet => packets.count(other => other == packet) == 2)
+  } else {
+    expect packets == expected
+  }
+
+  for (ticket, packet) in carried {
+    is_alone = packets.count(other => other == packet) == 1
+    @deadlines[ticket] = Deadline {
+      sent_at: @now,
+      max_delay: if is_flaky { 510 } else { 10 },
+      is_alone,
+    }
+  }
+}
+
+fn Shadow.follow_step(edit self, edit run: Simulation) {
+  next = copy run.agenda.peek() else panic("there's always another beat")
+  expect next.at >= @now
+  @now = next.at
+  sent = match next.happening {
+    :cue(action) => @act(action)
+    :arrival(ticket) => @arrive(ticket, run.cluster.in_flight[ticket])
+    :beat(node) => @beat(node)
+  }
+
+  first_new = run.cluster.next_ticket
+  run.step()
+  var carried = List<(Ticket, Packet)>()
+  for ticket in first_new..run.cluster.next_ticket {
+    if run.cluster.in_flight.get(ticket) is some(packet) { carried.push((ticket, packet)) }
+  }
+
+  @expect_carried(sent, carried)
+  if next.happening is :cue(_) { expect run.cluster.servers == @servers }
+}
+
+// Plays a scenario beside a shadow, until a second after its last cue.
+fn shadowed(script: Scenario, seed: Int) -> Fates {
+  var run = Simulation(script, seed)
+  var shadow = Shadow {
+    servers: run.cluster.servers,
+    center: run.center,
+    script: script.cues.sorted_by(cue => cue.at),
+  }
+
+  end = (shadow.script.last()?.at else 0) + 1000
+  while shadow.now < end { shadow.follow_step(edit run) }
+
+  expect shadow.played == script.cues.size
+  expect run.cluster.servers == shadow.servers and run.center.circuits == shadow.center.circuits
+  expect shadow.last_beats.size == shadow.servers.size + 1
+  expect shadow.last_beats.all((_, at) => at + 50 >= shadow.now)
+  expect shadow.deadlines.all((_, due) => due.sent_at + due.max_delay >= shadow.now)
+  for id, _ in shadow.servers { expect run.down.has(id) == shadow.is_down(id) }
+  shadow.fates
+}
+
+test "each node gets just the inputs that the script allows, and on time" (
+  layout: SmallLayout,
+  faults: FewFaults,
+  seed: Int,
+) {
+  set_time_limit(120s)
+  _ = shadowed(rough_scenario(layout, faults, seed), seed)
+}
+
+test "each fault does what README.md says" {
+  script = each(
+    "at 100 isolate a1 for 400",
+    "at 100 isolate b3 for 400\nat 150 isolate b3 for 10",  // The shorter doesn't end the longer.
+    "at 100 crash a1\nat 110 suspect b2\nat 160 restart a1",
+    "at 100 suspect b2\nat 100 restart a1",
+    "at 0 flaky 50% for 600\nat 100 flaky 50% for 10",
+    "at 0 flaky 0% for 600",
+  )
+  _ = shadowed(scenario.parse("at 120 assign 1 acme\n{script}"), 1)
+}
+
+test "a flaky network loses, holds up and repeats a third each of its share" {
+  percent = each(3, 30, 100)
+  fates =
+    shadowed(scenario.parse("chains 8\nat 0 flaky {percent}% for 5000\nat 5000 restart a1"), 1)
+  expect fates.sent > 5000 and 480 < fates.max_delay <= 510
+  for count in [fates.lost, fates.held_up, fates.repeated] {
+    // Chance moves a count by about its square root.
+    expected = fates.sent * percent / 300
+    expect (count - expected).abs() <= 4 * expected.isqrt()
+  }
+}
+
+test "a manager that restarts forgets its suspicion" (seed: Int) {
+  expect played("at 100 suspect b2", seed).repairs() == ["B.1 [b1 b3 b4]"]
+  expect played("at 100 suspect b2\nat 100 restart a1", seed).repairs().is_empty()
+}
+
+test "a server that's cut off isn't heard" (seed: Int) {
+  // It hears from nobody, so it blames all of B, but it can't freeze b3 until it's back.
+  run = played("chains 2\nat 0 isolate a1 for 900\nat 0 crash b1\nat 0 crash b2", seed)
+  expect run.timeline.any(step => step.event.sentence() == "a1 suspects b3, which is in fact up")
+  expect not run.timeline.any(step => step.at <= 900 and step.event is :freezes(_, _, _))
+}
+
+test "a short flaky spell doesn't end a longer one" {
+  fates = shadowed(scenario.parse("at 0 flaky 100% for 900\nat 100 flaky 100% for 10"), 1)
+  expect 4 * fates.lost > fates.sent
+}
+
+test "a run goes on for about two seconds after an outage or a flaky spell ends" {
+  run = played(each("at 0 isolate b5 for 9000", "at 0 flaky 0% for 9000"), 1)
+  expect 11_000 <= run.now <= 11_100
 }
