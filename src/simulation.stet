@@ -27,10 +27,10 @@ pub type Simulation {
   // Each chain's latest configuration that any server has committed.
   pub readonly official: List<Config>,
   pub readonly timeline: List<Step> = [],
+  pub readonly now: Int = 0,
   isolated_until: Map<ServerId, Int> = Map(),
   flaky_spells: List<FlakySpell> = [],
   rng: random.Rng,
-  now: Int = 0,
   agenda: Heap<Pending> = Heap(),
   next_order: Int = 0,
   first_unsent: Ticket = 0,
@@ -56,7 +56,7 @@ fn quiet_time(layout: Layout) -> Int {
   2 * (max_holdup + (patience + 4) * beat_interval + (layout.members + 8) * max_latency)
 }
 
-fn Simulation.new(scenario: Scenario, seed: Int) -> Simulation {
+pub fn Simulation.new(scenario: Scenario, seed: Int) -> Simulation {
   layout = scenario.layout
   var simulation = Simulation {
     cluster: Cluster(layout),
@@ -88,7 +88,7 @@ fn Simulation.run_until_quiet(edit self, quiet: Int) {
 }
 
 // Moves the clock on to the next cue, arrival or beat, and plays it.
-fn Simulation.step(edit self) {
+pub fn Simulation.step(edit self) {
   next = @agenda.pop(comes_first) else panic("there's always another beat")
   @now = next.at
   match next.happening {
@@ -168,13 +168,14 @@ fn Simulation.submit(edit self, submissions: [Submission]) {
 fn Simulation.observe(edit self, id: ServerId, give_input: fn(edit Cluster)) {
   before = glance_at(@cluster.servers[id])
   give_input(edit @cluster)
+  for event in events_since(before, @cluster.servers[id], @down) { @record(event) }
+
+  // This comes last, since a proposal or a join in the same step may be what commits it.
   if @cluster.servers[id].replica?.neighbor is some(config)
       and config.id.epoch > @official[config.id.chain].id.epoch {
     @official[config.id.chain] = config
     @record(:commits(id, config))
   }
-
-  for event in events_since(before, @cluster.servers[id], @down) { @record(event) }
 }
 
 fn Simulation.record(edit self, take event: Event) {

@@ -21,27 +21,26 @@ pub data Step { at: Int, event: Event }
 // The little of a server's state that's needed to tell what it has just done.
 pub data Glance {
   config: ConfigId?,
+  log_size: Size,
   frozen: ConfigId?,
   snapshot: (ConfigId, Size)?,
   repairing: ConfigId?,
   suspects: List<ServerId>,
-  proposal: ConfigId?,
 }
 
 pub fn glance_at(server: Server) -> Glance {
   var glance = Glance {
     config: server.replica?.config.id,
+    log_size: server.replica?.log.size else 0,
     frozen: server.frozen_config(),
     snapshot: server.snapshot.map(kept => (kept.config.id, kept.log.size)),
     repairing: none,
     suspects: [],
-    proposal: none,
   }
 
   if server.watch is some(watch) and watch.needs_repair() {
     glance.repairing = watch.config.id
     glance.suspects = watch.suspects()
-    glance.proposal = server.replica?.proposal()?.id
   }
 
   glance
@@ -57,10 +56,11 @@ pub fn events_since(before: Glance, server: Server, down: Set<ServerId>) -> List
       events.push(:freezes(server.id, id, replica.log.size))
     }
 
-    if after.proposal is not none
-        and after.proposal != before.proposal
-        and replica.proposal() is some(config) {
-      events.push(:proposes(server.id, config))
+    // Any appointment that a head adds to its log is its own proposal.
+    if replica.position == 0 and after.config == before.config {
+      for entry in replica.log[before.log_size..] {
+        if entry is :appoint(config) { events.push(:proposes(server.id, config)) }
+      }
     }
   }
 

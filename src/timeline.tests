@@ -1,6 +1,9 @@
+import ./cluster { Cluster }
 import ./protocol { Layout }
-import ./samples { a, b, config_of }
+import ./samples { FewFaults, SmallLayout, a, b, config_of, rough_scenario }
+import ./scenario { Cue, Scenario }
 import ./server { Input }
+import ./simulation { Simulation }
 
 const first = config_of(1, 0, [1, 2, 3])
 
@@ -40,5 +43,215 @@ test "a member freezes, copies and joins" {
     "b1 freezes B.0 at 1 entry",
     "b1 holds a copy of B.0 with 1 entry",
     "b1 joins B.1 with 1 entry",
+  ]
+}
+
+// What the timeline has said of one server.
+data Belief {
+  config: ConfigId?,
+  frozen_size: Size? = none,
+  snapshot: (ConfigId, Size)? = none,
+  proposals: List<Config> = [],  // Those that it has made under `config`.
+  repairing: ConfigId? = none,
+  suspects: Set<ServerId> = Set(),
+}
+
+// Somebody who learns of a run from its timeline. Each step has to be news, has to be true when
+// it's told, and has to come after the steps that it depends on.
+type Reader {
+  beliefs: Map<ServerId, Belief>,
+  configs: Map<ConfigId, Config>,  // All that have been committed.
+  cues: List<Cue> = [],
+  down: Set<ServerId> = Set(),
+  under_repair: Set<ConfigId> = Set(),
+  frozen: List<(ConfigId, Size)> = [],
+  copies: List<(ServerId, ConfigId, Size)> = [],
+  proposals: List<Config> = [],
+  acknowledged: Set<Int> = Set(),
+  circuits: Map<Size, Text> = Map(),
+}
+
+fn Reader.new(run: Simulation) -> Reader {
+  var reader = Reader { beliefs: Map(), configs: Map() }
+  for id, server in run.cluster.servers {
+    reader.beliefs[id] = Belief { config: server.replica?.config.id }
+    if server.replica is some(replica) { reader.configs[replica.config.id] = replica.config }
+  }
+
+  reader
+}
+
+fn predecessor(id: ConfigId) -> ConfigId { ConfigId { ..id, epoch: id.epoch - 1 } }
+
+fn Reader.has_held_copy(self, holder: ServerId, config: Config) -> Bool {
+  @copies.any(((id, copied, size)) => {
+    id == holder and copied == predecessor(config.id) and size >= config.inherited
+  })
+}
+
+fn Reader.expect_manager(self, id: ServerId, managed: ConfigId, layout: Layout) {
+  expect (id.chain + 1) % layout.chains == managed.chain and @configs.has(managed)
+  expect @beliefs[id].config is some(own) and @configs[own].members[0] == id
+  expect @beliefs[id].frozen_size is none
+}
+
+fn Reader.read(edit self, step: Step, cluster: Cluster) {
+  match step.event {
+    :cue(action) => {
+      @cues.push(Cue { at: step.at, action })
+      if action is :crash(id) { @down.add(id) }
+      if action is :restart(id) { @down.swap_remove(id) }
+    }
+    :unwatched(id) => expect @cues.last() == Cue { at: step.at, action: :suspect(id) }
+    :acknowledged(receipt) => {
+      write = receipt.write
+      expect @configs.has(receipt.config) and not @acknowledged.has(write.id)
+      expect @cues.filter(cue => cue.action is :assign(_, _))[write.id].action
+        == :assign(write.circuit, write.customer)
+      @acknowledged.add(write.id)
+      @circuits[write.circuit] = write.customer
+    }
+    :suspects(id, member, is_up) => {
+      config = (cluster.servers[id].watch else panic("it watches nobody")).config
+      @expect_manager(id, config.id, cluster.layout)
+      expect config.members.has(member) and not @beliefs[id].suspects.has(member)
+      expect is_up == not @down.has(member)
+      @beliefs[id].suspects.add(member)
+      @beliefs[id].repairing = config.id
+      @under_repair.add(config.id)
+    }
+    :takes_over(id, config) => {
+      @expect_manager(id, config, cluster.layout)
+      expect @beliefs[id].repairing is none and @frozen.any(((other, _)) => other == config)
+      @beliefs[id].repairing = config
+      @under_repair.add(config)
+    }
+    :freezes(id, config, size) => {
+      expect @under_repair.has(config)
+      expect @beliefs[id].config == config and @beliefs[id].frozen_size is none
+      @beliefs[id].frozen_size = size
+      @frozen.push((config, size))
+    }
+    :copies(id, config, size) => {
+      expect @frozen.has((config, size)) and @beliefs[id].snapshot != (config, size)
+      @beliefs[id].snapshot = (config, size)
+      @copies.push((id, config, size))
+    }
+    :proposes(id, config) => {
+      @expect_manager(id, predecessor(config.id), cluster.layout)
+      expect @frozen.has((predecessor(config.id), config.inherited))
+
+      // A deposed head may hear from a server that has gone on to a later copy.
+      expect @configs.has(config.id) or config.members.all(member => @has_held_copy(member, config))
+      @beliefs[id].proposals.push(config)
+      @proposals.push(config)
+    }
+    :commits(id, config) => {
+      expect (id.chain + 1) % cluster.layout.chains == config.id.chain
+      expect @proposals.has(config) and not @configs.has(config.id)
+      expect cluster.servers[id].replica is some(replica)
+        and replica.config.id == @beliefs[id].config
+        and replica.log[..replica.committed].has(:appoint(config))
+      @configs[config.id] = config
+    }
+    :joins(id, config_id, size) => {
+      config = @configs.get(config_id) else panic("it joins what isn't committed")
+      expect config.members.has(id) and size == config.inherited and @has_held_copy(id, config)
+      expect (@beliefs[id].config?.epoch else -1) < config_id.epoch
+      belief = @beliefs[id]
+      @beliefs[id] = Belief {
+        config: config_id,
+        repairing: belief.repairing,
+        suspects: belief.suspects,
+      }
+    }
+  }
+}
+
+// The timeline doesn't say when a manager gives up a repair or moves on to the next configuration.
+fn Reader.forget_dropped_repairs(edit self, servers: Map<ServerId, Server>) {
+  for id, server in servers {
+    edit belief = @beliefs[id]
+    if belief.repairing != server.watch?.config.id {
+      belief.repairing = none
+      belief.suspects = Set()
+    }
+  }
+}
+
+fn Reader.expect_to_know(self, server: Server) {
+  belief = @beliefs[server.id]
+  expect belief.config == server.replica?.config.id
+  expect belief.snapshot == server.snapshot.map(kept => (kept.config.id, kept.log.size))
+  if server.watch is some(watch) and watch.needs_repair() {
+    expect belief.repairing == watch.config.id and belief.suspects == Set.of(watch.suspects())
+  } else {
+    expect belief.repairing is none
+  }
+
+  replica = server.replica else return
+  expect belief.frozen_size == if replica.is_frozen { some(replica.log.size) } else { none }
+  expect @configs.get(replica.neighbor.id) == replica.neighbor
+  own_entries =
+    replica.log[if replica.position == 0 { replica.config.inherited } else { replica.log.size }..]
+  expect belief.proposals
+    == own_entries.filter_map(entry => if entry is :appoint(config) { config } else { none })
+}
+
+// Reads a run's timeline as it's written, until a second after the last cue.
+fn read_along(script: Scenario, seed: Int) -> Reader {
+  var run = Simulation(script, seed), reader = Reader(run)
+  end = (script.cues.map(cue => cue.at).max() else 0) + 1000
+  while run.now < end {
+    told = run.timeline.size
+    run.step()
+    reader.forget_dropped_repairs(run.cluster.servers)
+    for step in run.timeline[told..] {
+      expect step.at == run.now
+      reader.read(step, run.cluster)
+    }
+
+    for _, server in run.cluster.servers { reader.expect_to_know(server) }
+    expect reader.acknowledged.size == run.center.acknowledged
+  }
+
+  expect reader.cues == script.cues.sorted_by(cue => cue.at)
+    and reader.circuits == run.center.circuits
+  reader
+}
+
+test "the timeline tells each step of each repair, truly, once and in order" (
+  layout: SmallLayout,
+  faults: FewFaults,
+  seed: Int,
+) {
+  set_time_limit(120s)
+  _ = read_along(rough_scenario(layout, faults, seed), seed)
+}
+
+// The steps of a run whose sentences have these words.
+fn told_of(words: Str, script: Str) -> List<Text> {
+  _ = read_along(scenario.parse(script), 1)
+  sentences = simulation.play(scenario.parse(script), 1).timeline.map(step => step.event.sentence())
+  sentences.filter(sentence => sentence.contains(words))
+}
+
+test "a chain of one proposes a successor before it commits it" {
+  expect told_of("B.1 [", "members 1\nat 0 suspect b1")
+    == ["a1 proposes B.1 [b2]", "chain A commits B.1 [b2]"]
+}
+
+const stalled_proposal = "at 0 suspect b2\nat 0 crash a3\n"
+
+test "a manager that restarts doesn't propose again" {
+  expect told_of("proposes B.1", stalled_proposal + "at 180 restart a1")
+    == ["a1 proposes B.1 [b1 b3 b4]"]
+}
+
+test "a proposal that's inherited is committed only once a server has joined" {
+  expect told_of(".1", stalled_proposal)[2..5] == [
+    "chain C commits A.1 [a1 a2 a4]",
+    "a2 joins A.1 with 2 entries",
+    "chain A commits B.1 [b1 b3 b4]",
   ]
 }
