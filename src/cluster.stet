@@ -11,6 +11,9 @@ import ./safety {
 }
 import ./tracking { recorded }
 import ./server { Input, Server }
+import ./writes {
+  has_clean_logs, logs_stay_clean, servers_are_clean, step_keeps_logs_clean, stores_writes_once,
+}
 
 // Names one message while it's in flight.
 pub type Ticket = Int
@@ -32,6 +35,9 @@ pub type Cluster {
   // A successor inherits every write that was acknowledged.
   claim loses_no_write(@servers, @sent)
 
+  // A log holds only writes that were sent, and none twice, however often they're retried.
+  claim stores_writes_once(@servers, @sent)
+
   // Every configuration was committed by the chain before it in the ring.
   claim @history.layout == @layout and is_all_authorized(@history, @servers, @sent)
 
@@ -40,6 +46,7 @@ pub type Cluster {
   claim every method { (old @sent).is_prefix_of(@sent) }
 
   claim is_history_of(@history, @servers, @sent)
+  claim has_clean_logs(@history, @sent)
 
 pub fn Cluster.new(layout: Layout) -> Cluster {
   var servers = Map<ServerId, Server>()
@@ -59,13 +66,16 @@ pub fn Cluster.new(layout: Layout) -> Cluster {
   }
 
   proof rules_follow(first_history(layout), servers, [])
+  proof servers_are_clean(first_history(layout), servers, [])
   Cluster { layout, servers, history: proof_only(first_history(layout)) }
 }
 
 // Sends a write from the operations center.
 pub fn Cluster.submit(edit self, head: ServerId, write: Write) {
   post(edit @in_flight, edit @next_ticket, :center, [to_server(head, :write(write))])
+  proof logs_stay_clean(@history, @sent, @sent + [:write(write)])
   @sent = proof_only(@sent + [:write(write)])
+  proof servers_are_clean(@history, @servers, @sent)
 }
 
 // Hands a message to its server. One for the center is taken by `remove`.
@@ -100,9 +110,12 @@ fn Cluster.run(edit self, id: ServerId, input: Input) {
   mail = server.handle(input)
 
   proof step_keeps_history(@history, before, @servers, @sent, id, input, mail)
+  proof step_keeps_logs_clean(@history, before[id], @servers[id], @sent, input)
   @history = proof_only(recorded(@history, before[id], @servers[id]))
+  proof logs_stay_clean(@history, @sent, @sent + messages_in(mail))
   @sent = proof_only(@sent + messages_in(mail))
   proof rules_follow(@history, @servers, @sent)
+  proof servers_are_clean(@history, @servers, @sent)
   post(edit @in_flight, edit @next_ticket, :server(id), mail)
 }
 

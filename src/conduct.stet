@@ -34,12 +34,17 @@ pub spec fn adds_appointment(before: Replica, after: Replica, config: Config) ->
     }
 }
 
+pub spec fn holds_write(log: [Entry], id: Int) -> Bool {
+  any entry in log { entry is :assign(write) and write.id == id }
+}
+
 // The message is a reason for the entries that were added.
 pub spec fn may_grow(before: Replica, after: Replica, message: Message) -> Bool {
   match message {
     :write(write) => before.position == 0
       and after.log.size == before.log.size + 1
       and after.log[before.log.size] == :assign(write)
+      and not holds_write(before.log, write.id)
     :forward(batch) => batch.config == before.config.id
       and batch.position == before.position
       and batch.start <= before.log.size
@@ -131,8 +136,8 @@ pub spec fn vouches(replica: Replica, message: Message) -> Bool {
     :announce(config) => config == replica.config or config == replica.neighbor
     :snapshot(snapshot, _) =>
       replica.is_frozen and snapshot.config == replica.config and snapshot.log == replica.log
-    :copied(_, _) => false
-    :write(_) | :status(_) | :freeze(_) | :send_copy(_, _) => true
+    :copied(_, _) | :write(_) => false
+    :status(_) | :freeze(_) | :send_copy(_, _) => true
   }
 }
 

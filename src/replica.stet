@@ -3,7 +3,7 @@
 // The head orders the entries, and each member stores them before it passes them on. An entry is
 // committed once the tail has it. So any one member holds all that's committed, and freezing any
 // one member stops the chain from committing more than that member holds.
-import ./conduct { adds_appointment, continues, may_advance, vouches, vouches_for_all }
+import ./conduct { adds_appointment, continues, holds_write, may_advance, vouches, vouches_for_all }
 import ./protocol { Batch, Config, Entry, Envelope, Receipt, Write, to_server }
 
 pub type Replica {
@@ -19,6 +19,7 @@ pub type Replica {
 }
   claim @position < @config.members.size
   claim @committed <= @log.size and @log[..@committed].has(:appoint(@neighbor))
+  claim every id: Int { @write_ids.has(id) == holds_write(@log, id) }
 
 // Every member starts with the same log, so all of it counts as committed.
 pub fn Replica.new(config: Config, position: Size, take log: List<Entry>) -> Replica {
@@ -41,6 +42,10 @@ fn last_appointment(entries: [Entry]) -> Config? {
 }
 
 fn add_write_ids(edit ids: Set<Int>, entries: [Entry]) {
+  claim every id: Int {
+    ids.has(id) == ((old ids).has(id) or holds_write(entries, id))
+  }
+
   for entry in entries {
     if entry is :assign(write) { ids.add(write.id) }
   }
@@ -58,6 +63,7 @@ pub fn Replica.freeze(edit self) { @is_frozen = true }
 // Orders a new write. A retry is acknowledged again if it's committed, and is never stored twice.
 pub fn Replica.submit(edit self, write: Write) -> List<Envelope> {
   claim may_advance(old self, self, :write(write)) and vouches_for_all(self, result)
+  claim if @position == 0 and not @is_frozen { holds_write(@log, write.id) }
 
   if not @is_active_head() { return [] }
   if not @write_ids.has(write.id) { return @append([:assign(write)], @committed) }
