@@ -3,7 +3,12 @@
 // The caller plays the network and the clock. It may deliver, repeat or drop any message, in any
 // order, and give any server a beat, a suspicion or a restart at any moment. It can't forge one
 // server's message to another.
+import ./commitment {
+  is_at_most_next, is_ledger_of, ledger_is_true, lists_commits, names_latest, step_keeps_ledger,
+  uses_only_committed,
+}
 import ./history { History }
+import ./ledger { Ledger }
 import ./protocol { Address, Envelope, Layout, Message, ServerId, Write, to_server }
 import ./safety {
   first_history, first_history_is_sound, is_all_authorized, is_history_of, is_new, loses_no_write,
@@ -23,6 +28,7 @@ pub data Packet { from: Address, envelope: Envelope }
 pub type Cluster {
   pub readonly layout: Layout,
   pub readonly servers: Map<ServerId, Server>,
+  pub readonly ledger: Ledger,
   pub readonly in_flight: Map<Ticket, Packet> = Map(),
   // Tickets are given out in order, so those since an earlier reading are the new messages.
   pub readonly next_ticket: Ticket = 0,
@@ -40,6 +46,13 @@ pub type Cluster {
 
   // Every configuration was committed by the chain before it in the ring.
   claim @history.layout == @layout and is_all_authorized(@history, @servers, @sent)
+  claim uses_only_committed(@layout, @servers, @sent)
+
+  // The ledger has each chain's latest committed configuration. Its repairs are the commits so far,
+  // and only grow at the end, so they're in the order that they were made.
+  claim names_latest(@layout, @servers, @ledger.official)
+  claim lists_commits(@layout, @servers, @ledger.repairs)
+  claim every method { (old @ledger.repairs).is_prefix_of(@ledger.repairs) }
 
   // `sent` has every message that has ever been in flight.
   claim every _, packet in @in_flight { @sent.has(packet.envelope.message) }
@@ -47,6 +60,7 @@ pub type Cluster {
 
   claim is_history_of(@history, @servers, @sent)
   claim has_clean_logs(@history, @sent)
+  claim is_ledger_of(@ledger, @history, @servers)
 
 pub fn Cluster.new(layout: Layout) -> Cluster {
   var servers = Map<ServerId, Server>()
@@ -67,7 +81,9 @@ pub fn Cluster.new(layout: Layout) -> Cluster {
 
   proof rules_follow(first_history(layout), servers, [])
   proof servers_are_clean(first_history(layout), servers, [])
-  Cluster { layout, servers, history: proof_only(first_history(layout)) }
+  ledger = Ledger(layout)
+  proof ledger_is_true(ledger, first_history(layout), servers, [])
+  Cluster { layout, servers, ledger, history: proof_only(first_history(layout)) }
 }
 
 // Sends a write from the operations center.
@@ -106,6 +122,7 @@ fn Cluster.run(edit self, id: ServerId, input: Input) {
   proved require if input is :message(_, message) { @sent.has(message) }
 
   spec before = @servers
+  spec earlier = @history
   edit server = @servers.get(id) else panic("the server isn't in the layout")
   mail = server.handle(input)
 
@@ -116,6 +133,11 @@ fn Cluster.run(edit self, id: ServerId, input: Input) {
   @sent = proof_only(@sent + messages_in(mail))
   proof rules_follow(@history, @servers, @sent)
   proof servers_are_clean(@history, @servers, @sent)
+
+  proof is_at_most_next(@ledger, earlier, @history, before, before[id], @servers[id], input)
+  if @servers[id].replica is some(replica) { @ledger.note(id, replica.neighbor) }
+  proof step_keeps_ledger(old @ledger, @ledger, earlier, @history, before, @servers, id, input)
+  proof ledger_is_true(@ledger, @history, @servers, @sent)
   post(edit @in_flight, edit @next_ticket, :server(id), mail)
 }
 

@@ -16,12 +16,21 @@ pub spec fn holds_batch(log: [Entry], batch: Batch) -> Bool {
     }
 }
 
+// A tail knows at once that what it has stored is committed.
+pub spec fn keeps_up(before: Replica, after: Replica) -> Bool {
+  if after.position == after.config.members.size - 1 and after.log.size > before.log.size {
+    after.committed == after.log.size
+  }
+}
+
 // It's the same member of the same configuration, has lost nothing, and if it was frozen has
 // gained nothing.
 pub spec fn continues(before: Replica, after: Replica) -> Bool {
   after.config == before.config
     and after.position == before.position
     and agree(before.log, after.log, before.log.size)
+    and after.committed >= before.committed
+    and keeps_up(before, after)
     and if before.is_frozen { after.is_frozen and after.log.size == before.log.size }
 }
 
@@ -30,12 +39,19 @@ pub spec fn adds_appointment(before: Replica, after: Replica, config: Config) ->
     and after.log.size == before.log.size + 1
     and after.log[before.log.size] == :appoint(config)
     and every entry in before.log {
-      if entry is :appoint(other) { other.id != config.id }
+      if entry is :appoint(other) { other.id.epoch < config.id.epoch }
     }
 }
 
 pub spec fn holds_write(log: [Entry], id: Int) -> Bool {
   any entry in log { entry is :assign(write) and write.id == id }
+}
+
+// `config` is the last appointment among the first `count` entries.
+pub spec fn appoints_last(log: [Entry], count: Int, config: Config) -> Bool {
+  count <= log.size and any i in 0..count {
+    log[i] == :appoint(config) and every j in i + 1..count { log[j] is :assign(_) }
+  }
 }
 
 // The message is a reason for the entries that were added.
@@ -95,6 +111,7 @@ pub spec fn may_join(before: Server, after: Replica) -> Bool {
     and after.config.members.get(after.position) == before.id
     and not after.is_frozen
     and after.log.size == after.config.inherited
+    and after.committed == after.log.size
     and before.snapshot is some(snapshot)
     and snapshot.config.id.epoch + 1 == after.config.id.epoch
     and agree(after.log, snapshot.log, after.log.size)

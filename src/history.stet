@@ -63,7 +63,7 @@ pub spec fn appoints_fairly(history: History, era: Era) -> Bool {
       config.id.chain == history.layout.next(era.config.id.chain)
         and is_grounded(history, config)
         and every j in 0..i {
-          if era.log[j] is :appoint(other) { other.id != config.id }
+          if era.log[j] is :appoint(other) { other.id.epoch < config.id.epoch }
         }
     }
   }

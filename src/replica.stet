@@ -3,7 +3,9 @@
 // The head orders the entries, and each member stores them before it passes them on. An entry is
 // committed once the tail has it. So any one member holds all that's committed, and freezing any
 // one member stops the chain from committing more than that member holds.
-import ./conduct { adds_appointment, continues, holds_write, may_advance, vouches, vouches_for_all }
+import ./conduct {
+  adds_appointment, appoints_last, continues, holds_write, may_advance, vouches, vouches_for_all,
+}
 import ./protocol { Batch, Config, Entry, Envelope, Receipt, Write, to_server }
 
 pub type Replica {
@@ -19,6 +21,7 @@ pub type Replica {
 }
   claim @position < @config.members.size
   claim @committed <= @log.size and @log[..@committed].has(:appoint(@neighbor))
+  claim appoints_last(@log, @committed, @neighbor)
   claim every id: Int { @write_ids.has(id) == holds_write(@log, id) }
 
 // Every member starts with the same log, so all of it counts as committed.
@@ -32,7 +35,11 @@ pub fn Replica.new(config: Config, position: Size, take log: List<Entry>) -> Rep
 }
 
 fn last_appointment(entries: [Entry]) -> Config? {
-  claim if result is some(config) { entries.has(:appoint(config)) }
+  claim if result is some(config) {
+    appoints_last(entries, entries.size, config)
+  } else {
+    every entry in entries { entry is :assign(_) }
+  }
 
   for entry in reverse entries {
     if entry is :appoint(config) { return config }
@@ -72,14 +79,15 @@ pub fn Replica.submit(edit self, write: Write) -> List<Envelope> {
   @receipts(index, index + 1)
 }
 
-// Orders a configuration for the next chain, unless the log already has one for that epoch.
+// Orders a configuration for the next chain, unless the log already has one for that epoch or
+// later.
 pub fn Replica.appoint(edit self, config: Config) -> List<Envelope> {
   claim identical(self, old self) or adds_appointment(old self, self, config)
   claim continues(old self, self) and (@committed == old @committed or @is_tail())
   claim vouches_for_all(self, result)
 
   if not @is_active_head() { return [] }
-  if @log.any(entry => entry is :appoint(other) and other.id == config.id) { return [] }
+  if @log.any(entry => entry is :appoint(other) and other.id.epoch >= config.id.epoch) { return [] }
   @append([:appoint(config)], @committed)
 }
 
@@ -114,7 +122,7 @@ pub fn Replica.resend(self) -> List<Envelope> {
 // Stores the entries, and then passes on the log from `start`, or at the tail commits it.
 fn Replica.append(edit self, entries: [Entry], start: Size) -> List<Envelope> {
   claim @log == old @log + entries and vouches_for_all(self, result)
-  claim @committed == old @committed or @is_tail()
+  claim @committed == if @is_tail() { @log.size } else { old @committed }
 
   @log.extend(entries)
   add_write_ids(edit @write_ids, entries)

@@ -30,16 +30,13 @@ fn timeline_lines(run: Simulation, shows_writes: Bool) -> List<Text> {
   steps.map(step => "{"{step.at}".pad_start(width)} ms  {step.event.sentence()}")
 }
 
+// The ledger is proved to hold the repairs, so the timeline is asked only for their times.
 fn repair_lines(run: Simulation) -> List<Text> {
-  layout = run.cluster.layout
-  var current = List.filled_by(layout.chains, chain => layout.first_config(chain))
+  times = run.timeline.filter_map(step => if step.event is :commits(_, _) { step.at } else { none })
   var lines = List<Text>()
-  for step in run.timeline {
-    :commits(id, config) = step.event else continue
-    replaced = replace(edit current[config.id.chain], config)
-    lines.push(
-      "{lines.size + 1}. at {step.at} ms, {chain_name(id.chain)} replaced {replaced} with {config}"
-    )
+  for index, repair in run.cluster.ledger.repairs {
+    change = "{chain_name(repair.by.chain)} replaced {repair.replaced} with {repair.successor}"
+    lines.push("{index + 1}. at {times[index]} ms, {change}")
   }
 
   lines

@@ -115,7 +115,7 @@ pub proof fn step_keeps_history(
   require if input is :message(_, message) { sent.has(message) }
   require may_step(before[id], after[id], input), may_send(after[id], input, mail)
   claim is_history_of(recorded(history, before[id], after[id]), after, sent + messages_in(mail))
-  claim recorded(history, before[id], after[id]).layout == history.layout
+  claim extends(history, recorded(history, before[id], after[id]))
 
   later = recorded(history, before[id], after[id])
   step_is_sound(history, before[id], after[id], input)

@@ -3,7 +3,7 @@ import random
 import ./center { Center, Submission }
 import ./cluster { Cluster, Ticket }
 import ./diagnosis { Finding }
-import ./protocol { Address, Config, Layout, ServerId }
+import ./protocol { Address, Layout, ServerId }
 import ./scenario { Action, Percent, Scenario }
 import ./timeline { Event, Step, events_since, glance_at }
 import ./watch { patience }
@@ -24,8 +24,6 @@ pub type Simulation {
   pub readonly cluster: Cluster,
   pub readonly center: Center,
   pub readonly down: Set<ServerId> = Set(),
-  // Each chain's latest configuration that any server has committed.
-  pub readonly official: List<Config>,
   pub readonly timeline: List<Step> = [],
   pub readonly now: Int = 0,
   isolated_until: Map<ServerId, Int> = Map(),
@@ -46,7 +44,7 @@ pub fn play(scenario: Scenario, seed: Int) -> Simulation {
 }
 
 pub fn Simulation.findings(self) -> List<Finding> {
-  diagnosis.examine(@official, @cluster.servers, @down)
+  diagnosis.examine(@cluster.ledger.official, @cluster.servers, @down)
 }
 
 // On a sound network, servers repeat the same messages at every beat until something changes. So
@@ -61,7 +59,6 @@ pub fn Simulation.new(scenario: Scenario, seed: Int) -> Simulation {
   var simulation = Simulation {
     cluster: Cluster(layout),
     center: Center(layout),
-    official: List.filled_by(layout.chains, chain => layout.first_config(chain)),
     rng: random.new(seed),
     busy_until: scenario.cues.map(cue => cue.at).max() else 0,
   }
@@ -167,14 +164,14 @@ fn Simulation.submit(edit self, submissions: [Submission]) {
 // Gives one server an input, and records what it does.
 fn Simulation.observe(edit self, id: ServerId, give_input: fn(edit Cluster)) {
   before = glance_at(@cluster.servers[id])
+  repairs_before = @cluster.ledger.repairs.size
   give_input(edit @cluster)
   for event in events_since(before, @cluster.servers[id], @down) { @record(event) }
 
   // This comes last, since a proposal or a join in the same step may be what commits it.
-  if @cluster.servers[id].replica?.neighbor is some(config)
-      and config.id.epoch > @official[config.id.chain].id.epoch {
-    @official[config.id.chain] = config
-    @record(:commits(id, config))
+  for index in repairs_before..@cluster.ledger.repairs.size {
+    repair = @cluster.ledger.repairs[index]
+    @record(:commits(repair.by, repair.successor))
   }
 }
 

@@ -1,6 +1,6 @@
 import ./generator
 import ./cluster { Packet }
-import ./protocol { Chain, Envelope, Write, to_server }
+import ./protocol { Chain, Config, Envelope, Write, to_server }
 import ./samples { FewFaults, SmallLayout, rough_scenario }
 import ./scenario { Cue }
 import ./server { Input, Server }

@@ -114,7 +114,7 @@ pub proof fn stays_true(before: History, after: History, message: Message) {
   if config_in(message) is some(config) { stays_official(before, after, config) }
 }
 
-proof fn neighbor_is_official(history: History, id: ServerId, replica: Replica) {
+pub proof fn neighbor_is_official(history: History, id: ServerId, replica: Replica) {
   require is_sound(history), tracks_replica(history, id, replica)
   claim is_official(history, replica.neighbor)
 
