@@ -19,13 +19,30 @@ pub type Condition =
 pub data Finding { config: Config, members: List<Member>, condition: Condition }
 
 // Every member is up, has joined this configuration, and isn't frozen.
-spec fn is_whole(config: Config, servers: Map<ServerId, Server>, down: Set<ServerId>) -> Bool {
+pub spec fn is_whole(config: Config, servers: Map<ServerId, Server>, down: Set<ServerId>) -> Bool {
   every id in config.members {
     not down.has(id)
       and servers.get(id) is some(server)
       and server.replica is some(replica)
       and replica.config.id == config.id
       and not replica.is_frozen
+  }
+}
+
+// The finding's condition is true of its configuration, whose manager is `manager`.
+pub spec fn is_right(
+  finding: Finding,
+  manager: Config,
+  servers: Map<ServerId, Server>,
+  down: Set<ServerId>,
+) -> Bool {
+  works = is_whole(finding.config, servers, down)
+  has_survivor = any id in finding.config.members { not down.has(id) }
+  match finding.condition {
+    :working => works
+    :repairable => not works and has_survivor and is_whole(manager, servers, down)
+    :waiting => not works and has_survivor and not is_whole(manager, servers, down)
+    :lost => not has_survivor
   }
 }
 
@@ -38,6 +55,11 @@ pub fn examine(
   claim result.size == official.size
   claim every chain, finding in result {
     (finding.condition == :working) == is_whole(official[chain], servers, down)
+  }
+
+  claim every chain, finding in result { finding.config == official[chain] }
+  claim every chain, manager in official {
+    is_right(result[(chain + 1) % official.size], manager, servers, down)
   }
 
   chains = official.map(config => {

@@ -1,7 +1,6 @@
 import cli
 import io
 import system
-import ./diagnosis { verdict_on }
 import ./generator { FaultCount }
 import ./protocol { ChainCount, Layout, MemberCount, SpareCount }
 import ./report { report }
@@ -67,7 +66,7 @@ fn run(file: cli.FileOrDash, options: Run) -> u8 {
   }
 
   played = simulation.play(script, options.seed)
-  is_healthy = verdict_on(played.findings()) == :healthy
+  is_healthy = played.verdict() == :healthy
   print(report(played, options.writes), if is_healthy { 0 } else { stuck_code })
 }
 

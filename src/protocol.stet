@@ -65,6 +65,9 @@ pub type SpareCount = Int where 0 <= it <= 99
 
 // The chain whose member list `chain` keeps.
 pub fn Layout.next(self, chain: Chain) -> Chain {
+  // The proofs of the ring use this function too, so it needs a claim of its own.
+  claim if chain < @chains { result == (chain + 1) % @chains }
+
   if chain + 1 >= @chains { 0 } else { chain + 1 }
 }
 

@@ -1,5 +1,5 @@
 // The text that a run prints.
-import ./diagnosis { Finding, Standing, manager_of, verdict_on }
+import ./diagnosis { Finding, Standing, Verdict, manager_of }
 import ./protocol { chain_name, server_names }
 import ./simulation { Simulation }
 
@@ -13,7 +13,7 @@ pub fn report(run: Simulation, shows_writes: Bool) -> Text {
   }
 
   text += "Writes acknowledged: {run.center.acknowledged} of {run.center.requested}\n"
-  text + "{verdict_line(findings)}\n"
+  text + "{verdict_line(run.verdict(), findings)}\n"
 }
 
 fn section(title: Str, lines: [Text]) -> Text {
@@ -74,8 +74,8 @@ fn circuit_lines(run: Simulation) -> List<Text> {
   })
 }
 
-fn verdict_line(findings: [Finding]) -> Text {
-  match verdict_on(findings) {
+fn verdict_line(verdict: Verdict, findings: [Finding]) -> Text {
+  match verdict {
     :healthy => "HEALTHY: every chain works."
     :stopped => "STOPPED: no chain can authorize a repair, so no chain takes writes."
     :partly_stuck => {

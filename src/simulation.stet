@@ -2,8 +2,9 @@
 import random
 import ./center { Center, Submission }
 import ./cluster { Cluster, Ticket }
-import ./diagnosis { Finding }
-import ./protocol { Address, Layout, ServerId }
+import ./commitment { is_latest }
+import ./diagnosis { Finding, Verdict, is_right, is_whole, verdict_on }
+import ./protocol { Address, Config, Layout, ServerId }
 import ./scenario { Action, Percent, Scenario }
 import ./timeline { Event, Step, events_since, glance_at }
 import ./watch { patience }
@@ -44,7 +45,32 @@ pub fn play(scenario: Scenario, seed: Int) -> Simulation {
 }
 
 pub fn Simulation.findings(self) -> List<Finding> {
+  claim result.size == @cluster.layout.chains
+  claim every chain, finding in result {
+    finding.config.id.chain == chain
+      and is_latest(@cluster.layout, @cluster.servers, finding.config)
+      and is_right(result[(chain + 1) % result.size], finding.config, @cluster.servers, @down)
+  }
+
   diagnosis.examine(@cluster.ledger.official, @cluster.servers, @down)
+}
+
+// The chain's latest committed configuration has all its members up, joined and not frozen.
+pub spec fn works(run: Simulation, chain: Int) -> Bool {
+  any config: Config {
+    config.id.chain == chain
+      and is_latest(run.cluster.layout, run.cluster.servers, config)
+      and is_whole(config, run.cluster.servers, run.down)
+  }
+}
+
+pub fn Simulation.verdict(self) -> Verdict {
+  claim (result == :healthy) == every chain in 0..@cluster.layout.chains { works(self, chain) }
+  claim (result == :stopped) == every chain in 0..@cluster.layout.chains { not works(self, chain) }
+
+  findings = @findings()
+  prove every chain, finding in findings { (finding.condition == :working) == works(self, chain) }
+  verdict_on(findings)
 }
 
 // On a sound network, servers repeat the same messages at every beat until something changes. So

@@ -1,6 +1,6 @@
 import ./generator
 import ./cluster { Packet }
-import ./protocol { Chain, Config, Envelope, Write, to_server }
+import ./protocol { Chain, Envelope, Write, to_server }
 import ./samples { FewFaults, SmallLayout, rough_scenario }
 import ./scenario { Cue }
 import ./server { Input, Server }
@@ -110,7 +110,7 @@ fn expect_sound_ending(script: Scenario, seed: Int) -> diagnosis.Verdict {
   }
 
   expect_final(edit run)
-  diagnosis.verdict_on(run.findings())
+  run.verdict()
 }
 
 test "whatever overlaps, all that can be repaired is, and the verdict is true" (
