@@ -7,7 +7,7 @@ import ./commitment {
   is_at_most_next, is_ledger_of, ledger_is_true, lists_commits, names_latest, step_keeps_ledger,
   uses_only_committed,
 }
-import ./history { History }
+import ./history { History, extends }
 import ./ledger { Ledger }
 import ./protocol { Address, Envelope, Layout, Message, ServerId, Write, to_server }
 import ./safety {
@@ -32,8 +32,8 @@ pub type Cluster {
   pub readonly in_flight: Map<Ticket, Packet> = Map(),
   // Tickets are given out in order, so those since an earlier reading are the new messages.
   pub readonly next_ticket: Ticket = 0,
-  sent: ProofOnly<List<Message>> = proof_only([]),
-  history: ProofOnly<History>,
+  pub readonly sent: ProofOnly<List<Message>> = proof_only([]),
+  pub readonly history: ProofOnly<History>,
 }
   // Each configuration has at most one successor.
   claim never_forks(@servers, @sent)
@@ -57,12 +57,22 @@ pub type Cluster {
   // `sent` has every message that has ever been in flight.
   claim every _, packet in @in_flight { @sent.has(packet.envelope.message) }
   claim every method { (old @sent).is_prefix_of(@sent) }
+  claim every method except [submit] { sends_no_write(old @sent, @sent) }
 
+  claim every method { extends(old @history, @history) }
   claim is_history_of(@history, @servers, @sent)
   claim has_clean_logs(@history, @sent)
   claim is_ledger_of(@ledger, @history, @servers)
 
+pub spec fn sends_no_write(before: [Message], after: [Message]) -> Bool {
+  every write: Write {
+    if after.has(:write(write)) { before.has(:write(write)) }
+  }
+}
+
 pub fn Cluster.new(layout: Layout) -> Cluster {
+  claim result.layout == layout and result.sent.is_empty()
+
   var servers = Map<ServerId, Server>()
   for chain in 0..layout.chains {
     invariant every id, server in servers { server.id == id and is_new(server, layout) }
@@ -88,6 +98,8 @@ pub fn Cluster.new(layout: Layout) -> Cluster {
 
 // Sends a write from the operations center.
 pub fn Cluster.submit(edit self, head: ServerId, write: Write) {
+  claim @sent == old @sent + [:write(write)]
+
   post(edit @in_flight, edit @next_ticket, :center, [to_server(head, :write(write))])
   proof logs_stay_clean(@history, @sent, @sent + [:write(write)])
   @sent = proof_only(@sent + [:write(write)])

@@ -12,7 +12,7 @@ pub fn report(run: Simulation, shows_writes: Bool) -> Text {
     text += section("Circuits, as acknowledged", circuit_lines(run))
   }
 
-  text += "Writes acknowledged: {run.center.acknowledged} of {run.center.requested}\n"
+  text += "Writes acknowledged: {run.carrier.center.acknowledged} of {run.carrier.center.requested}\n"
   text + "{verdict_line(run.verdict(), findings)}\n"
 }
 
@@ -34,7 +34,7 @@ fn timeline_lines(run: Simulation, shows_writes: Bool) -> List<Text> {
 fn repair_lines(run: Simulation) -> List<Text> {
   times = run.timeline.filter_map(step => if step.event is :commits(_, _) { step.at } else { none })
   var lines = List<Text>()
-  for index, repair in run.cluster.ledger.repairs {
+  for index, repair in run.carrier.cluster.ledger.repairs {
     change = "{chain_name(repair.by.chain)} replaced {repair.replaced} with {repair.successor}"
     lines.push("{index + 1}. at {times[index]} ms, {change}")
   }
@@ -44,7 +44,7 @@ fn repair_lines(run: Simulation) -> List<Text> {
 
 fn chain_lines(run: Simulation, finding: Finding) -> List<Text> {
   chain = finding.config.id.chain
-  manager = chain_name(manager_of(chain, run.cluster.layout.chains))
+  manager = chain_name(manager_of(chain, run.carrier.cluster.layout.chains))
   obstacle = match finding.condition {
     :working => return ["{finding.config} works"]
     :waiting => "only chain {manager} can authorize its repair, and {manager} is broken too"
@@ -62,15 +62,15 @@ fn chain_lines(run: Simulation, finding: Finding) -> List<Text> {
     if not ids.is_empty() { lines.push("    {label}: {server_names(ids)}") }
   }
 
-  waiting = run.center.unacknowledged(chain)
+  waiting = run.carrier.center.unacknowledged(chain)
   if waiting > 0 { lines.push("    unacknowledged writes: {waiting}") }
   lines
 }
 
 fn circuit_lines(run: Simulation) -> List<Text> {
-  run.center.circuits.keys().sorted().map(circuit => {
-    home = chain_name(run.cluster.layout.home_of(circuit))
-    "{circuit} {run.center.circuits[circuit]}, on chain {home}"
+  run.carrier.center.circuits.keys().sorted().map(circuit => {
+    home = chain_name(run.carrier.cluster.layout.home_of(circuit))
+    "{circuit} {run.carrier.center.circuits[circuit]}, on chain {home}"
   })
 }
 

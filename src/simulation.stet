@@ -1,7 +1,7 @@
 // Plays a scenario on a simulated clock and network. The same seed always gives the same run.
 import random
-import ./center { Center, Submission }
-import ./cluster { Cluster, Ticket }
+import ./carrier { Carrier }
+import ./cluster { Ticket }
 import ./commitment { is_latest }
 import ./diagnosis { Finding, Verdict, is_right, is_whole, verdict_on }
 import ./protocol { Address, Config, Layout, ServerId }
@@ -22,8 +22,7 @@ data Pending { at: Int, order: Int, happening: Happening }
 data FlakySpell { percent: Percent, until: Int }
 
 pub type Simulation {
-  pub readonly cluster: Cluster,
-  pub readonly center: Center,
+  pub readonly carrier: Carrier,
   pub readonly down: Set<ServerId> = Set(),
   pub readonly timeline: List<Step> = [],
   pub readonly now: Int = 0,
@@ -45,28 +44,35 @@ pub fn play(scenario: Scenario, seed: Int) -> Simulation {
 }
 
 pub fn Simulation.findings(self) -> List<Finding> {
-  claim result.size == @cluster.layout.chains
+  claim result.size == @carrier.cluster.layout.chains
   claim every chain, finding in result {
     finding.config.id.chain == chain
-      and is_latest(@cluster.layout, @cluster.servers, finding.config)
-      and is_right(result[(chain + 1) % result.size], finding.config, @cluster.servers, @down)
+      and is_latest(@carrier.cluster.layout, @carrier.cluster.servers, finding.config)
+      and is_right(
+        result[(chain + 1) % result.size],
+        finding.config,
+        @carrier.cluster.servers,
+        @down,
+      )
   }
 
-  diagnosis.examine(@cluster.ledger.official, @cluster.servers, @down)
+  diagnosis.examine(@carrier.cluster.ledger.official, @carrier.cluster.servers, @down)
 }
 
 // The chain's latest committed configuration has all its members up, joined and not frozen.
 pub spec fn works(run: Simulation, chain: Int) -> Bool {
   any config: Config {
     config.id.chain == chain
-      and is_latest(run.cluster.layout, run.cluster.servers, config)
-      and is_whole(config, run.cluster.servers, run.down)
+      and is_latest(run.carrier.cluster.layout, run.carrier.cluster.servers, config)
+      and is_whole(config, run.carrier.cluster.servers, run.down)
   }
 }
 
 pub fn Simulation.verdict(self) -> Verdict {
-  claim (result == :healthy) == every chain in 0..@cluster.layout.chains { works(self, chain) }
-  claim (result == :stopped) == every chain in 0..@cluster.layout.chains { not works(self, chain) }
+  claim (result == :healthy)
+    == every chain in 0..@carrier.cluster.layout.chains { works(self, chain) }
+  claim (result == :stopped)
+    == every chain in 0..@carrier.cluster.layout.chains { not works(self, chain) }
 
   findings = @findings()
   prove every chain, finding in findings { (finding.condition == :working) == works(self, chain) }
@@ -83,15 +89,14 @@ fn quiet_time(layout: Layout) -> Int {
 pub fn Simulation.new(scenario: Scenario, seed: Int) -> Simulation {
   layout = scenario.layout
   var simulation = Simulation {
-    cluster: Cluster(layout),
-    center: Center(layout),
+    carrier: Carrier(layout),
     rng: random.new(seed),
     busy_until: scenario.cues.map(cue => cue.at).max() else 0,
   }
 
   for cue in scenario.cues { simulation.schedule(cue.at, :cue(cue.action)) }
   simulation.schedule(beat_interval, :beat(:center))
-  for id in simulation.cluster.servers.keys() {
+  for id in simulation.carrier.cluster.servers.keys() {
     first_beat = simulation.rng.below(beat_interval)
     simulation.schedule(first_beat, :beat(:server(id)))
   }
@@ -126,11 +131,11 @@ pub fn Simulation.step(edit self) {
 fn Simulation.act(edit self, action: Action) {
   @record(:cue(action))
   match action {
-    :assign(circuit, customer) => @submit(@center.assign(circuit, customer))
+    :assign(circuit, customer) => @carrier.assign(circuit, customer)
     :crash(id) => @down.add(id)
     :restart(id) => {
       @down.swap_remove(id)
-      @cluster.restart(id)
+      @carrier.restart(id)
     }
     :suspect(id) => @raise_alarm(id)
     :isolate(id, length) => {
@@ -148,55 +153,51 @@ fn Simulation.act(edit self, action: Action) {
 
 // The alarm reaches every head that believes that it manages this member, even a deposed one.
 fn Simulation.raise_alarm(edit self, member: ServerId) {
-  managers = @cluster.servers.keys().filter(id => {
+  managers = @carrier.cluster.servers.keys().filter(id => {
     not @down.has(id)
-      and @cluster.servers[id].replica is some(replica)
+      and @carrier.cluster.servers[id].replica is some(replica)
       and replica.is_active_head()
       and replica.neighbor.members.has(member)
   })
 
   if managers.is_empty() { @record(:unwatched(member)) }
-  for id in managers { @observe(id, (edit cluster) => cluster.suspect(id, member)) }
+  for id in managers { @observe(id, (edit carrier) => carrier.suspect(id, member)) }
 }
 
 fn Simulation.beat(edit self, node: Address) {
   @schedule(beat_interval, :beat(node))
   match node {
-    :center => @submit(@center.beat())
-    :server(id) => if not @down.has(id) { @observe(id, (edit cluster) => cluster.beat(id)) }
+    :center => @carrier.beat(node)
+    :server(id) => if not @down.has(id) { @observe(id, (edit carrier) => carrier.beat(node)) }
   }
 }
 
 fn Simulation.arrive(edit self, ticket: Ticket) {
-  to = @cluster.in_flight[ticket].envelope.to
+  to = @carrier.cluster.in_flight[ticket].envelope.to
   match to {
-    :server(id) if @down.has(id) or @is_isolated(to) => @cluster.remove(ticket)
-    :server(id) => @observe(id, (edit cluster) => cluster.deliver(ticket))
+    :server(id) if @down.has(id) or @is_isolated(to) => @carrier.lose(ticket)
+    :server(id) => @observe(id, (edit carrier) => carrier.deliver(ticket))
     :center => {
-      message = @cluster.remove(ticket).envelope.message
-      earlier = @center.acknowledged
-      @submit(@center.receive(message))
-      if @center.acknowledged > earlier and message is :acknowledged(receipt) {
+      message = @carrier.cluster.in_flight[ticket].envelope.message
+      earlier = @carrier.center.acknowledged
+      @carrier.deliver(ticket)
+      if @carrier.center.acknowledged > earlier and message is :acknowledged(receipt) {
         @record(:acknowledged(receipt))
       }
     }
   }
 }
 
-fn Simulation.submit(edit self, submissions: [Submission]) {
-  for submission in submissions { @cluster.submit(submission.head, submission.write) }
-}
-
 // Gives one server an input, and records what it does.
-fn Simulation.observe(edit self, id: ServerId, give_input: fn(edit Cluster)) {
-  before = glance_at(@cluster.servers[id])
-  repairs_before = @cluster.ledger.repairs.size
-  give_input(edit @cluster)
-  for event in events_since(before, @cluster.servers[id], @down) { @record(event) }
+fn Simulation.observe(edit self, id: ServerId, give_input: fn(edit Carrier)) {
+  before = glance_at(@carrier.cluster.servers[id])
+  repairs_before = @carrier.cluster.ledger.repairs.size
+  give_input(edit @carrier)
+  for event in events_since(before, @carrier.cluster.servers[id], @down) { @record(event) }
 
   // This comes last, since a proposal or a join in the same step may be what commits it.
-  for index in repairs_before..@cluster.ledger.repairs.size {
-    repair = @cluster.ledger.repairs[index]
+  for index in repairs_before..@carrier.cluster.ledger.repairs.size {
+    repair = @carrier.cluster.ledger.repairs[index]
     @record(:commits(repair.by, repair.successor))
   }
 }
@@ -212,27 +213,27 @@ fn Simulation.is_isolated(self, node: Address) -> Bool {
 
 // Decides each new message's fate. One that's mishandled is lost, held up, or else repeated later.
 fn Simulation.send_new_messages(edit self) {
-  for ticket in @first_unsent..@cluster.next_ticket {
+  for ticket in @first_unsent..@carrier.cluster.next_ticket {
     latency = @rng.between(1, max_latency)
-    if @is_isolated(@cluster.in_flight[ticket].from) {
-      @cluster.remove(ticket)
+    if @is_isolated(@carrier.cluster.in_flight[ticket].from) {
+      @carrier.lose(ticket)
     } else if not @is_mishandled() {
       @schedule(latency, :arrival(ticket))
     } else {
       late = latency + @rng.between(1, max_holdup)
       match @rng.below(3) {
-        0 => @cluster.remove(ticket)
+        0 => @carrier.lose(ticket)
         1 => @schedule(late, :arrival(ticket))
         else => {
           @schedule(latency, :arrival(ticket))
-          @schedule(late, :arrival(@cluster.next_ticket))
-          @cluster.duplicate(ticket)
+          @schedule(late, :arrival(@carrier.cluster.next_ticket))
+          @carrier.duplicate(ticket)
         }
       }
     }
   }
 
-  @first_unsent = @cluster.next_ticket
+  @first_unsent = @carrier.cluster.next_ticket
 }
 
 fn Simulation.is_mishandled(edit self) -> Bool {

@@ -1,4 +1,5 @@
 import ./generator
+import ./center { Center, Submission }
 import ./cluster { Packet }
 import ./protocol { Chain, Envelope, Write, to_server }
 import ./samples { FewFaults, SmallLayout, rough_scenario }
@@ -13,14 +14,14 @@ fn Simulation.repairs(self) -> List<Text> {
 
 test "a healthy ring stores its writes and repairs nothing" (seed: Int) {
   run = played("at 0 assign 1 acme\nat 0 assign 2 globex\nat 0 assign 1 initech", seed)
-  expect run.center.circuits == Map.of_pairs([(1, "initech"), (2, "globex")])
+  expect run.carrier.center.circuits == Map.of_pairs([(1, "initech"), (2, "globex")])
   expect run.repairs().is_empty()
 }
 
 test "a crashed head, middle or tail is replaced, and writes go on" (seed: Int) {
   (victim, successor) = each(("b1", "b2 b3 b4"), ("b2", "b1 b3 b4"), ("b3", "b1 b2 b4"))
   run = played("at 95 assign 1 acme\nat 100 crash {victim}\nat 110 assign 4 globex", seed)
-  expect run.repairs() == ["B.1 [{successor}]"] and run.center.acknowledged == 2
+  expect run.repairs() == ["B.1 [{successor}]"] and run.carrier.center.acknowledged == 2
 }
 
 test "a chain is repaired only after its own manager is" (seed: Int) {
@@ -44,7 +45,7 @@ test "a server that's frozen stays frozen when it restarts" (seed: Int) {
   trouble = "chains 2\nat 0 crash a3\nat 0 suspect b2\n"
   restarts = "at 900 restart b1\nat 900 restart b2\nat 900 restart b3\n"
   run = played(trouble + restarts + "at 1000 assign 1 acme", seed)
-  expect run.repairs().is_empty() and run.center.acknowledged == 0
+  expect run.repairs().is_empty() and run.carrier.center.acknowledged == 0
 }
 
 test "an alarm about a spare reaches no manager" {
@@ -74,21 +75,21 @@ fn writes_for(script: Scenario, chain: Chain) -> List<Write> {
 fn expect_all_stored(run: Simulation, script: Scenario, config: Config) {
   wanted = writes_for(script, config.id.chain)
   for id in config.members {
-    replica = run.cluster.servers[id].replica else panic("a working member has joined")
+    replica = run.carrier.cluster.servers[id].replica else panic("a working member has joined")
     stored = replica.log.filter_map(entry => if entry is :assign(write) { write } else { none })
     expect stored.sorted_by(write => write.circuit) == wanted.sorted_by(write => write.circuit)
   }
 
   for write in wanted {
     last = wanted.last_where(other => other.circuit == write.circuit)
-    expect run.center.circuits.get(write.circuit) == last?.customer
+    expect run.carrier.center.circuits.get(write.circuit) == last?.customer
   }
 }
 
 // Tries the diagnosis against what the ring really does when it's given more time and more writes.
 fn expect_final(edit run: Simulation) {
   findings = run.findings()
-  layout = run.cluster.layout
+  layout = run.carrier.cluster.layout
   for chain in 0..layout.chains {
     run.schedule(0, :cue(:assign(1000 * layout.chains + chain, "probe")))
   }
@@ -98,7 +99,7 @@ fn expect_final(edit run: Simulation) {
   expect run.timeline[steps_before..].all(step => step.event.is_write())
   expect run.findings() == findings
   for chain, finding in findings {
-    expect (run.center.unacknowledged(chain) == 0) == (finding.condition == :working)
+    expect (run.carrier.center.unacknowledged(chain) == 0) == (finding.condition == :working)
   }
 }
 
@@ -260,27 +261,27 @@ fn Shadow.follow_step(edit self, edit run: Simulation) {
   @now = next.at
   sent = match next.happening {
     :cue(action) => @act(action)
-    :arrival(ticket) => @arrive(ticket, run.cluster.in_flight[ticket])
+    :arrival(ticket) => @arrive(ticket, run.carrier.cluster.in_flight[ticket])
     :beat(node) => @beat(node)
   }
 
-  first_new = run.cluster.next_ticket
+  first_new = run.carrier.cluster.next_ticket
   run.step()
   var carried = List<(Ticket, Packet)>()
-  for ticket in first_new..run.cluster.next_ticket {
-    if run.cluster.in_flight.get(ticket) is some(packet) { carried.push((ticket, packet)) }
+  for ticket in first_new..run.carrier.cluster.next_ticket {
+    if run.carrier.cluster.in_flight.get(ticket) is some(packet) { carried.push((ticket, packet)) }
   }
 
   @expect_carried(sent, carried)
-  if next.happening is :cue(_) { expect run.cluster.servers == @servers }
+  if next.happening is :cue(_) { expect run.carrier.cluster.servers == @servers }
 }
 
 // Plays a scenario beside a shadow, until a second after its last cue.
 fn shadowed(script: Scenario, seed: Int) -> Fates {
   var run = Simulation(script, seed)
   var shadow = Shadow {
-    servers: run.cluster.servers,
-    center: run.center,
+    servers: run.carrier.cluster.servers,
+    center: run.carrier.center,
     script: script.cues.sorted_by(cue => cue.at),
   }
 
@@ -288,7 +289,8 @@ fn shadowed(script: Scenario, seed: Int) -> Fates {
   while shadow.now < end { shadow.follow_step(edit run) }
 
   expect shadow.played == script.cues.size
-  expect run.cluster.servers == shadow.servers and run.center.circuits == shadow.center.circuits
+  expect run.carrier.cluster.servers == shadow.servers
+    and run.carrier.center.circuits == shadow.center.circuits
   expect shadow.last_beats.size == shadow.servers.size + 1
   expect shadow.last_beats.all((_, at) => at + 50 >= shadow.now)
   expect shadow.deadlines.all((_, due) => due.sent_at + due.max_delay >= shadow.now)

@@ -73,7 +73,7 @@ type Reader {
 
 fn Reader.new(run: Simulation) -> Reader {
   var reader = Reader { beliefs: Map(), configs: Map() }
-  for id, server in run.cluster.servers {
+  for id, server in run.carrier.cluster.servers {
     reader.beliefs[id] = Belief { config: server.replica?.config.id }
     if server.replica is some(replica) { reader.configs[replica.config.id] = replica.config }
   }
@@ -205,18 +205,18 @@ fn read_along(script: Scenario, seed: Int) -> Reader {
   while run.now < end {
     told = run.timeline.size
     run.step()
-    reader.forget_dropped_repairs(run.cluster.servers)
+    reader.forget_dropped_repairs(run.carrier.cluster.servers)
     for step in run.timeline[told..] {
       expect step.at == run.now
-      reader.read(step, run.cluster)
+      reader.read(step, run.carrier.cluster)
     }
 
-    for _, server in run.cluster.servers { reader.expect_to_know(server) }
-    expect reader.acknowledged.size == run.center.acknowledged
+    for _, server in run.carrier.cluster.servers { reader.expect_to_know(server) }
+    expect reader.acknowledged.size == run.carrier.center.acknowledged
   }
 
   expect reader.cues == script.cues.sorted_by(cue => cue.at)
-    and reader.circuits == run.center.circuits
+    and reader.circuits == run.carrier.center.circuits
   reader
 }
 
