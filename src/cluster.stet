@@ -7,12 +7,14 @@ import ./commitment {
   is_at_most_next, is_ledger_of, ledger_is_true, lists_commits, names_latest, step_keeps_ledger,
   uses_only_committed,
 }
+import ./conduct { keeps_freeze }
 import ./history { History, extends }
 import ./ledger { Ledger }
 import ./protocol { Address, Envelope, Layout, Message, ServerId, Write, to_server }
 import ./safety {
-  first_history, first_history_is_sound, is_all_authorized, is_history_of, is_new, loses_no_write,
-  messages_in, never_forks, new_server_is_tracked, rules_follow, step_keeps_history,
+  first_history, first_history_is_sound, has_heirs, heirs_remain, is_all_authorized, is_history_of,
+  is_new, loses_no_write, messages_in, never_forks, new_server_is_tracked, rules_follow,
+  step_keeps_history,
 }
 import ./tracking { recorded }
 import ./server { Input, Server }
@@ -40,6 +42,12 @@ pub type Cluster {
 
   // A successor inherits every write that was acknowledged.
   claim loses_no_write(@servers, @sent)
+  claim has_heirs(@servers, @sent)
+
+  // No server is swapped for a new one, as on a restart, and so a frozen one stays frozen.
+  claim every method {
+    every id, was in old @servers { @servers.get(id) is some(now) and keeps_freeze(was, now) }
+  }
 
   // A log holds only writes that were sent, and none twice, however often they're retried.
   claim stores_writes_once(@servers, @sent)
@@ -139,6 +147,7 @@ fn Cluster.run(edit self, id: ServerId, input: Input) {
   mail = server.handle(input)
 
   proof step_keeps_history(@history, before, @servers, @sent, id, input, mail)
+  proof heirs_remain(before, @servers, @history, @sent, id, input, mail)
   proof step_keeps_logs_clean(@history, before[id], @servers[id], @sent, input)
   @history = proof_only(recorded(@history, before[id], @servers[id]))
   proof logs_stay_clean(@history, @sent, @sent + messages_in(mail))

@@ -104,6 +104,15 @@ pub spec fn epoch_of(server: Server) -> Int {
   if server.replica is some(replica) { replica.config.id.epoch } else { -1 }
 }
 
+// A frozen server stays frozen with the same log, unless it has moved on to a later configuration.
+pub spec fn keeps_freeze(before: Server, after: Server) -> Bool {
+  if before.replica is some(was) {
+    after.replica is some(now)
+      and (now.config.id.epoch > was.config.id.epoch
+        or (now.config == was.config and if was.is_frozen { now.is_frozen and now.log == was.log }))
+  }
+}
+
 // A server joins a newer configuration with what that inherits from a snapshot of the one before.
 pub spec fn may_join(before: Server, after: Replica) -> Bool {
   after.config.id.chain == before.id.chain

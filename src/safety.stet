@@ -25,11 +25,16 @@ pub spec fn never_forks(servers: Map<ServerId, Server>, sent: [Message]) -> Bool
   }
 }
 
-// If the server is in the configuration that gave the receipt, or a later one, it has the write.
+// The server is in the configuration that gave the receipt, or a later one.
+pub spec fn is_heir(server: Server, receipt: Receipt) -> Bool {
+  server.replica is some(replica)
+    and replica.config.id.chain == receipt.config.chain
+    and replica.config.id.epoch >= receipt.config.epoch
+}
+
+// If the server is an heir, it has the write.
 pub spec fn honors(server: Server, receipt: Receipt) -> Bool {
-  if server.replica is some(replica)
-      and replica.config.id.chain == receipt.config.chain
-      and replica.config.id.epoch >= receipt.config.epoch {
+  if is_heir(server, receipt) and server.replica is some(replica) {
     replica.log.get(receipt.index) == :assign(receipt.write)
   }
 }
@@ -40,6 +45,30 @@ pub spec fn loses_no_write(servers: Map<ServerId, Server>, sent: [Message]) -> B
       every _, server in servers { honors(server, receipt) }
     }
   }
+}
+
+// Every receipt has an heir, so its write is in at least one log at all times.
+pub spec fn has_heirs(servers: Map<ServerId, Server>, sent: [Message]) -> Bool {
+  every message in sent {
+    if message is :acknowledged(receipt) {
+      any _, server in servers { is_heir(server, receipt) }
+    }
+  }
+}
+
+pub proof fn heirs_remain(
+  before: Map<ServerId, Server>,
+  after: Map<ServerId, Server>,
+  history: History,
+  sent: [Message],
+  id: ServerId,
+  input: Input,
+  mail: [Envelope],
+) {
+  require has_heirs(before, sent), before.has(id), after.has(id), tracks(history, before[id])
+  require every other, server in before { other == id or identical(after.get(other), some(server)) }
+  require may_step(before[id], after[id], input), may_send(after[id], input, mail)
+  claim has_heirs(after, sent + messages_in(mail))
 }
 
 pub spec fn is_all_authorized(

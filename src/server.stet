@@ -1,6 +1,8 @@
 // The rules that each server follows. A server takes one input at a time, and answers with the
 // messages that it sends. It has no clock, and assumes nothing about when or whether they arrive.
-import ./conduct { continues, may_change_replica, may_keep, may_send, may_step, vouches_for_all }
+import ./conduct {
+  continues, keeps_freeze, may_change_replica, may_keep, may_send, may_step, vouches_for_all,
+}
 import ./protocol {
   Address, Config, ConfigId, Envelope, Layout, Members, Message, ServerId, Snapshot, to_server,
 }
@@ -19,14 +21,7 @@ pub type Server {
 }
   // A frozen server never accepts another write under its old configuration. It can only move on
   // to a later one, and never goes back.
-  claim every method {
-    if old @replica is some(was) {
-      @replica is some(now)
-        and (now.config.id.epoch > was.config.id.epoch
-          or (now.config == was.config
-            and if was.is_frozen { now.is_frozen and now.log == was.log }))
-    }
-  }
+  claim every method { keeps_freeze(old self, self) }
 
 pub type Input =
   | message(from: Address, Message)
@@ -42,6 +37,11 @@ pub fn Server.new(id: ServerId, layout: Layout) -> Server {
 
 pub fn Server.handle(edit self, input: Input) -> List<Envelope> {
   claim may_step(old self, self, input) and may_send(self, input, result)
+
+  // A member that's told to freeze does so.
+  claim if input is :message(_, :freeze(id)) and old @replica is some(was) and was.config.id == id {
+    @replica is some(now) and now.is_frozen
+  }
 
   @refresh_watch()
   match input {
