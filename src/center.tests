@@ -30,7 +30,7 @@ test "a circuit's second write waits for its first" {
 
 test "writes beyond the window wait for room" {
   var center = Center(Layout {})
-  for n in 0..=window { _ = center.assign(1 + 3 * n, "acme") }
-  expect center.beat().size == window
-  expect center.acknowledge(center.beat()[0].write).map(sent => sent.write.id) == [window]
+  for n in 0..=16 { _ = center.assign(1 + 3 * n, "acme") }
+  expect center.beat().size == 16
+  expect center.acknowledge(center.beat()[0].write).map(sent => sent.write.id) == [16]
 }

@@ -62,7 +62,7 @@ test "the seed decides the run" {
 // The script's writes for one chain, in the order that they're asked for.
 fn writes_for(script: Scenario, chain: Chain) -> List<Write> {
   var writes = List<Write>()
-  for cue in script.cues {
+  for cue in script.cues.sorted_by(cue => cue.at) {
     if cue.action is :assign(circuit, customer) {
       writes.push(Write { id: writes.size, circuit, customer })
     }
@@ -121,6 +121,15 @@ test "whatever overlaps, all that can be repaired is, and the verdict is true" (
 ) {
   set_time_limit(120s)
   _ = expect_sound_ending(generator.generate(layout, faults, seed), seed)
+}
+
+test "stray restarts and heavy loss leave no repair undone" (
+  layout: SmallLayout,
+  faults: FewFaults,
+  seed: Int,
+) {
+  set_time_limit(120s)
+  _ = expect_sound_ending(rough_scenario(layout, faults, seed), seed)
 }
 
 test "generated scenarios end in every verdict" {

@@ -255,3 +255,8 @@ test "a proposal that's inherited is committed only once a server has joined" {
     "chain A commits B.1 [b1 b3 b4]",
   ]
 }
+
+test "a flaky spell is told with its share and its length" {
+  expect Event.cue(:flaky(20, 900)).sentence()
+    == "the network mishandles 20% of messages for 900 ms"
+}

@@ -12,7 +12,7 @@ fn Watch.hear_only(edit self, numbers: [Int]) {
 
 test "a member is suspected only once it has outlasted the manager's patience" {
   var watch = new_watch()
-  for _ in 0..patience { watch.beat() }
+  for _ in 0..4 { watch.beat() }
   expect not watch.needs_repair()
 
   for number in [1, 3] { watch.hear(b(number), none) }

@@ -34,5 +34,11 @@ expect_text out 'STOPPED: no chain can authorize a repair'
 expect_exit 2 "$PROGRAM" run missing
 expect_text err 'no such file or folder'
 
+# Every write to this device fails, as on a full disk.
+if [ -w /dev/full ]; then
+  expect_exit 3 sh -c '"$PROGRAM" run "$1" > /dev/full' sh "$scenarios/one-crash.txt"
+  expect_text err 'the output is incomplete'
+fi
+
 expect_exit 0 "$PROGRAM" --help
 expect_text out 'at MS crash SERVER'

@@ -1,0 +1,123 @@
+// The proofs stop at the values that the report is given, so this works out its summary afresh,
+// from the script, the timeline and the servers.
+import ./protocol { Config, Layout, ServerId }
+import ./samples { FewFaults, SmallLayout, rough_scenario }
+import ./scenario { Scenario }
+
+const letters = ["A", "B", "C", "D"]
+
+fn lines_under(title: Str, text: Str) -> List<Text> {
+  lines = text.lines()
+  rest = lines[1 + (lines.find(title) else panic("there's no such section"))..]
+  rest[..rest.find("") else rest.size].map(line => "{line.trim()}").filter(line => line != "none")
+}
+
+fn manager_letter(config: Config, layout: Layout) -> Str {
+  letters[(config.id.chain + layout.chains - 1) % layout.chains]
+}
+
+fn label_of(run: Simulation, id: ServerId, config: Config) -> Str {
+  if run.down.has(id) { return "down" }
+  replica = run.carrier.cluster.servers[id].replica else return "never told of it"
+  if replica.config != config {
+    "never told of it"
+  } else if replica.is_frozen {
+    "frozen"
+  } else {
+    ""
+  }
+}
+
+fn works(run: Simulation, config: Config) -> Bool {
+  config.members.all(id => label_of(run, id, config) == "")
+}
+
+fn unacknowledged(run: Simulation, chain: Int) -> Int {
+  chains = run.carrier.cluster.layout.chains
+  run.timeline.sum(step => match step.event {
+    :cue(:assign(circuit, _)) if circuit % chains == chain => 1
+    :acknowledged(receipt) if receipt.config.chain == chain => -1
+    else => 0
+  })
+}
+
+fn expected_chain(run: Simulation, config: Config) -> List<Text> {
+  if works(run, config) { return ["{config} works"] }
+
+  manager = manager_letter(config, run.carrier.cluster.layout)
+  var lines: List<Text> = [
+    if config.members.all(id => run.down.has(id)) {
+      "{config} is stuck: no member is up, so there's no log to copy"
+    } else {
+      "{config} is stuck: only chain {manager} can authorize its repair, and {manager} is broken too"
+    },
+  ]
+
+  for label in ["down", "frozen", "never told of it"] {
+    names = config.members.filter(id => label_of(run, id, config) == label).map(id => "{id}")
+    if not names.is_empty() { lines.push("{label}: {names.join(" ")}") }
+  }
+
+  left = unacknowledged(run, config.id.chain)
+  if left > 0 { lines.push("unacknowledged writes: {left}") }
+  lines
+}
+
+fn expected_verdict(run: Simulation, latest: [Config]) -> Text {
+  stuck = latest.filter(config => not works(run, config)).map(config => letters[config.id.chain])
+  if stuck.is_empty() { return "HEALTHY: every chain works." }
+  if stuck.size == latest.size {
+    return "STOPPED: no chain can authorize a repair, so no chain takes writes."
+  }
+
+  "STUCK: {stuck.join(", ")} can't be repaired. The other chains still take writes."
+}
+
+fn expect_true_report(script: Scenario, seed: Int) -> Text {
+  run = simulation.play(script, seed)
+  layout = script.layout
+  var latest = List.filled_by(layout.chains, chain => layout.first_config(chain))
+  var repairs = List<Text>(), circuits = Map<Size, Text>(), acknowledged = 0
+  for step in run.timeline {
+    if step.event is :commits(_, config) {
+      change = "{manager_letter(config, layout)} replaced {latest[config.id.chain]} with {config}"
+      repairs.push("{repairs.size + 1}. at {step.at} ms, {change}")
+      latest[config.id.chain] = config
+    } else if step.event is :acknowledged(receipt) {
+      write = receipt.write
+      circuits[write.circuit] =
+        "{write.circuit} {write.customer}, on chain {letters[receipt.config.chain]}"
+      acknowledged += 1
+    }
+  }
+
+  text = report(run, true)
+  expect lines_under("Timeline", text)
+    == run.timeline.map(step => "{step.at} ms  {step.event.sentence()}")
+  expect lines_under("Repair order", text) == repairs
+  expect lines_under("Chains", text) == latest.flat_map(config => expected_chain(run, config))
+  expect lines_under("Circuits, as acknowledged", text)
+    == circuits.keys().sorted().map(circuit => copy circuits[circuit])
+
+  requested = script.cues.count(cue => cue.action is :assign(_, _))
+  expect text.ends_with(
+    "\nWrites acknowledged: {acknowledged} of {requested}\n{expected_verdict(run, latest)}\n"
+  )
+
+  // Without the writes, it's the same but for their lines.
+  brief = report(run, false)
+  expect lines_under("Timeline", brief)
+    == lines_under("Timeline", text).filter(line => not line.contains(" circuit "))
+  expect lines_under("Repair order", brief) == repairs and not brief.contains("Circuits")
+  text
+}
+
+test "the report says what happened" (layout: SmallLayout, faults: FewFaults, seed: Int) {
+  set_time_limit(120s)
+  _ = expect_true_report(rough_scenario(layout, faults, seed), seed)
+}
+
+test "a member is listed as never told if its manager died on committing" {
+  text = expect_true_report(scenario.parse("members 1\nat 0 suspect b1\nat 110 crash a1"), 1)
+  expect text.contains("B.1 [b2] is stuck") and text.contains("never told of it: b2")
+}
