@@ -72,7 +72,12 @@ pub fn Layout.next(self, chain: Chain) -> Chain {
 }
 
 // The chain that stores a circuit.
-pub fn Layout.home_of(self, circuit: Size) -> Chain { circuit % @chains }
+pub fn Layout.home_of(self, circuit: Size) -> Chain {
+  // The proofs about circuits use this function too.
+  claim result < @chains and (circuit - result) % @chains == 0
+
+  circuit % @chains
+}
 
 pub fn Layout.pool(self, chain: Chain) -> List<ServerId> {
   List.filled_by(@members + @spares, number => ServerId { chain, number })

@@ -260,3 +260,9 @@ test "a flaky spell is told with its share and its length" {
   expect Event.cue(:flaky(20, 900)).sentence()
     == "the network mishandles 20% of messages for 900 ms"
 }
+
+test "a member that's blamed again just after its repair is suspected anew" {
+  // One of these times comes between the commit and the manager's next input.
+  at = each(90..130)
+  _ = read_along(scenario.parse("members 1\nspares 0\nat 0 suspect b1\nat {at} suspect b1"), 1)
+}
