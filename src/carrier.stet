@@ -3,7 +3,7 @@
 import ./center { Center, Submission, are_due }
 import ./circuits {
   are_in_step, circuits_follow, ends_with_last_customer, history_goes_on, keeps_requests,
-  lists_what_is_stored, receipt_keeps_step, requests_go_on,
+  lists_what_is_stored, receipt_keeps_step,
 }
 import ./cluster { Cluster, Ticket }
 import ./protocol { Address, Layout, ServerId, Write }
@@ -26,7 +26,6 @@ pub type Carrier { pub readonly cluster: Cluster, pub readonly center: Center }
 pub fn Carrier.new(layout: Layout) -> Carrier {
   cluster = Cluster(layout)
   center = Center(layout)
-  proof circuits_follow(cluster, center)
   Carrier { cluster, center }
 }
 
@@ -36,7 +35,6 @@ pub fn Carrier.assign(edit self, circuit: Size, customer: Str) {
       + [Request { write: Write { id: old @center.requested, circuit, customer } }]
 
   submissions = @center.assign(circuit, customer)
-  proof requests_go_on(@cluster, old @center.requests, @center.requests)
   submit(edit @cluster, @center, submissions)
   proof circuits_follow(@cluster, @center)
 }
@@ -50,7 +48,6 @@ pub fn Carrier.deliver(edit self, ticket: Ticket) {
     submit(edit @cluster, @center, submissions)
   } else {
     @cluster.deliver(ticket)
-    proof history_goes_on(old @cluster, @cluster, @center.requests)
   }
 
   proof circuits_follow(@cluster, @center)
@@ -68,17 +65,9 @@ pub fn Carrier.beat(edit self, node: Address) {
   proof circuits_follow(@cluster, @center)
 }
 
-pub fn Carrier.lose(edit self, ticket: Ticket) {
-  @cluster.remove(ticket)
-  proof history_goes_on(old @cluster, @cluster, @center.requests)
-  proof circuits_follow(@cluster, @center)
-}
+pub fn Carrier.lose(edit self, ticket: Ticket) { @cluster.remove(ticket) }
 
-pub fn Carrier.duplicate(edit self, ticket: Ticket) {
-  @cluster.duplicate(ticket)
-  proof history_goes_on(old @cluster, @cluster, @center.requests)
-  proof circuits_follow(@cluster, @center)
-}
+pub fn Carrier.duplicate(edit self, ticket: Ticket) { @cluster.duplicate(ticket) }
 
 pub fn Carrier.suspect(edit self, manager: ServerId, member: ServerId) {
   @cluster.suspect(manager, member)
@@ -96,9 +85,5 @@ fn submit(edit cluster: Cluster, center: Center, submissions: [Submission]) {
   proved require are_in_step(cluster, center.requests) and are_due(center.requests, submissions)
   claim are_in_step(cluster, center.requests) and cluster.layout == old cluster.layout
 
-  for submission in submissions {
-    invariant are_in_step(cluster, center.requests) and cluster.layout == old cluster.layout
-
-    cluster.submit(submission.head, submission.write)
-  }
+  for submission in submissions { cluster.submit(submission.head, submission.write) }
 }

@@ -57,20 +57,12 @@ spec fn holds_open(layout: Layout, requests: [Request], chain: Int, line: Line) 
   }
 }
 
-// A write that's out has no unacknowledged one of its circuit before it, in the line or out too.
+// An earlier write of the same circuit can't be out or waiting, so it has been acknowledged.
 proof fn sent_are_due(layout: Layout, requests: [Request], chain: Int, line: Line) {
   require is_well_formed(layout, requests),
     is_in_order(line),
     holds_open(layout, requests, chain, line)
   claim every write in line.sent { is_due(requests, write) }
-
-  prove every request in requests {
-    if request.receipt is none and layout.home_of(request.write.circuit) == chain {
-      holds(line, request.write)
-    }
-  }
-
-  prove every write in line.sent { holds(line, write) }
 }
 
 pub spec fn are_due(requests: [Request], submissions: [Submission]) -> Bool {
@@ -94,7 +86,6 @@ pub fn Center.assign(edit self, circuit: Size, customer: Str) -> List<Submission
   chain = @layout.home_of(circuit)
   edit line = @lines[chain]
   line.waiting.push_back(write)
-  prove is_in_order(line) and holds_open(@layout, @requests, chain, line)
   submissions = line.send_waiting()
   proof sent_are_due(@layout, @requests, chain, line)
   submissions
@@ -147,12 +138,6 @@ fn Center.accept(edit self, receipt: Receipt) -> List<Submission> {
 pub fn Center.beat(self) -> List<Submission> {
   claim are_due(@requests, result)
 
-  prove every chain, line in @lines {
-    every write in line.sent { is_due(@requests, write) }
-  } by {
-    sent_are_due(@layout, @requests, chain, line)
-  }
-
   @lines.flat_map(line => line.sent.map(write => line.submission(write)))
 }
 
@@ -168,10 +153,6 @@ fn Line.send_waiting(edit self) -> List<Submission> {
 
   var submissions = List<Submission>()
   while @sent.size < window and @waiting.first() is some(write) {
-    invariant is_in_order(self)
-    invariant @sent + @waiting.items() == old @sent + (old @waiting).items()
-    invariant every submission in submissions { @sent.has(submission.write) }
-
     if @sent.any(other => other.circuit == write.circuit) { break }
     submissions.push(@submission(write))
     @sent.push(write)

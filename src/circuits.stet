@@ -125,12 +125,7 @@ pub proof fn history_goes_on(before: Cluster, after: Cluster, requests: [Request
   claim are_in_step(after, requests)
 }
 
-pub proof fn requests_go_on(cluster: Cluster, before: [Request], after: [Request]) {
-  require are_in_step(cluster, before), before.is_prefix_of(after)
-  require every id in before.size..after.size { after[id].receipt is none }
-  claim are_in_step(cluster, after)
-}
-
+// A later write of the circuit wasn't due until this receipt came, so it's in no log yet.
 pub proof fn receipt_keeps_step(
   cluster: Cluster,
   before: [Request],
@@ -147,11 +142,6 @@ pub proof fn receipt_keeps_step(
   }
 
   claim are_in_step(cluster, after)
-
-  if message is :acknowledged(receipt) and is_open(before, receipt.write) {
-    prove is_true(cluster.history, message)
-    prove is_in_turn(cluster.history, receipt)
-  }
 }
 
 // The latest configuration has inherited the log as far as any receipt.
@@ -214,11 +204,6 @@ proof fn kept_circuit_ends(log: [Entry], center: Center, write: Write) {
   claim ends_with(log, write)
 }
 
-proof fn final_is_listed(center: Center, write: Write) {
-  require is_final(center.requests, write)
-  claim center.circuits.get(write.circuit) == write.customer
-}
-
 pub proof fn circuits_follow(cluster: Cluster, center: Center) {
   require center.layout == cluster.layout, are_in_step(cluster, center.requests)
   claim keeps_requests(cluster, center)
@@ -247,8 +232,6 @@ pub proof fn circuits_follow(cluster: Cluster, center: Center) {
 
   prove every write: Write {
     if is_final(center.requests, write) { center.circuits.get(write.circuit) == write.customer }
-  } by {
-    final_is_listed(center, write)
   }
 
   prove every write: Write {

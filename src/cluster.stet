@@ -18,9 +18,7 @@ import ./safety {
 }
 import ./tracking { recorded }
 import ./server { Input, Server }
-import ./writes {
-  has_clean_logs, logs_stay_clean, servers_are_clean, step_keeps_logs_clean, stores_writes_once,
-}
+import ./writes { has_clean_logs, servers_are_clean, step_keeps_logs_clean, stores_writes_once }
 
 // Names one message while it's in flight.
 pub type Ticket = Int
@@ -109,9 +107,7 @@ pub fn Cluster.submit(edit self, head: ServerId, write: Write) {
   claim @sent == old @sent + [:write(write)]
 
   post(edit @in_flight, edit @next_ticket, :center, [to_server(head, :write(write))])
-  proof logs_stay_clean(@history, @sent, @sent + [:write(write)])
   @sent = proof_only(@sent + [:write(write)])
-  proof servers_are_clean(@history, @servers, @sent)
 }
 
 // Hands a message to its server. One for the center is taken by `remove`.
@@ -150,7 +146,6 @@ fn Cluster.run(edit self, id: ServerId, input: Input) {
   proof heirs_remain(before, @servers, @history, @sent, id, input, mail)
   proof step_keeps_logs_clean(@history, before[id], @servers[id], @sent, input)
   @history = proof_only(recorded(@history, before[id], @servers[id]))
-  proof logs_stay_clean(@history, @sent, @sent + messages_in(mail))
   @sent = proof_only(@sent + messages_in(mail))
   proof rules_follow(@history, @servers, @sent)
   proof servers_are_clean(@history, @servers, @sent)

@@ -87,10 +87,6 @@ pub spec fn is_ledger_of(ledger: Ledger, history: History, servers: Map<ServerId
 proof fn vouched_is_official(history: History, server: Server, config: Config) {
   require is_sound(history), tracks(history, server), vouches_for(history.layout, server, config)
   claim is_official(history, config)
-
-  if server.replica is some(replica) {
-    prove commits(history.eras[replica.config.id], :appoint(config))
-  }
 }
 
 proof fn official_is_committed(
@@ -172,12 +168,9 @@ pub proof fn is_at_most_next(
   }
 
   now = after.replica else return
-  neighbor_is_official(later, after.id, now)
   official_is_grounded(later, now.neighbor)
   if now.neighbor.id.epoch > 0 {
     previous = ConfigId { chain: now.neighbor.id.chain, epoch: now.neighbor.id.epoch - 1 }
-    prove previous != now.config.id
-    prove history.eras.has(previous)
     prove is_official(history, history.eras[previous].config)
   }
 }

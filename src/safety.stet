@@ -110,6 +110,7 @@ pub proof fn rules_follow(history: History, servers: Map<ServerId, Server>, sent
   claim never_forks(servers, sent)
   claim loses_no_write(servers, sent)
 
+  // All that are in use are official, and only one is official for each epoch.
   prove every a: Config {
     every b: Config {
       if is_official(history, a) and is_official(history, b) and a.id == b.id { a == b }

@@ -32,11 +32,6 @@ proof fn start_is_clean(start: [Entry], log: [Entry], sent: [Message]) {
   claim is_clean(start, sent)
 }
 
-pub proof fn logs_stay_clean(history: History, sent: [Message], later: [Message]) {
-  require has_clean_logs(history, sent), sent.is_prefix_of(later)
-  claim has_clean_logs(history, later)
-}
-
 // Only a head adds a write, and a new era begins with the start of an earlier log.
 pub proof fn step_keeps_logs_clean(
   history: History,
@@ -61,12 +56,4 @@ pub proof fn step_keeps_logs_clean(
 pub proof fn servers_are_clean(history: History, servers: Map<ServerId, Server>, sent: [Message]) {
   require is_history_of(history, servers, sent), has_clean_logs(history, sent)
   claim stores_writes_once(servers, sent)
-
-  prove every _, server in servers {
-    if server.replica is some(replica) { is_clean(replica.log, sent) }
-  } by {
-    if server.replica is some(replica) {
-      start_is_clean(replica.log, history.eras[replica.config.id].log, sent)
-    }
-  }
 }
