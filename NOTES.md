@@ -20,12 +20,16 @@
 ## Other rules that a user would notice
 - A circuit is stored on the chain whose index is its number modulo the number of chains, A being 0.
 - A message takes 1 to 10 ms, and a flaky network may add up to 500 ms.
+- A flaky network loses a third of its share, holds up a third and repeats a third.
+- A server misses the messages that arrive while it's down or cut off. Those that it sent earlier
+  still arrive.
 - Every node acts on a timer each 50 ms. A member is suspected once it has missed four of those in a
   row, and the suspicion stands even if it answers later.
 - A replacement keeps the trusted members in order, and then takes spares that answer, and then
   suspects that answer. A server that was replaced becomes a spare of its own chain.
 - A head that has been replaced, but hasn't heard so, can still freeze the next chain. It can't commit
   a replacement, so the new head does.
+- A proposal that a chain's successor inherits is committed as soon as one member joins.
 - A chain whose members are all down is stuck until one restarts, even if others hold an old copy.
 - The center retries a write until it's acknowledged, with up to 16 out on each chain and one on each
   circuit. A write that ends up unacknowledged may or may not have been stored.
