@@ -23,3 +23,16 @@ awk 'BEGIN {
 "$PROGRAM" run writes > out
 grep -q 'A replaced B.1' out
 grep -qx 'Writes acknowledged: 30000 of 30000' out
+
+# B stalls for an hour with a long log, and the center retries its last writes all that time.
+awk 'BEGIN {
+  print "chains 2"
+  for (n = 0; n < 100000; n++) print "at 0 assign", 2 * n + 1, "customer" n
+  print "at 600000 crash a1\nat 600000 crash a2\nat 600000 crash a3\nat 600000 crash b3"
+  for (n = 0; n < 16; n++) print "at 600000 assign", 2 * n + 1, "late"
+  print "at 4200000 restart b3"
+}' > stall
+code=0
+timeout 40 "$PROGRAM" run stall > out || code=$?
+[ "$code" = 1 ] || { echo "the stalled run took too long, or failed: exit code $code"; exit 1; }
+grep -qx 'Writes acknowledged: 100016 of 100016' out
