@@ -3,6 +3,7 @@
 // The head orders the entries, and each member stores them before it passes them on. An entry is
 // committed once the tail has it. So any one member holds all that's committed, and freezing any
 // one member stops the chain from committing more than that member holds.
+import cost
 import ./conduct {
   adds_appointment, appoints_last, continues, holds_write, may_advance, vouches, vouches_for_all,
 }
@@ -17,21 +18,52 @@ pub type Replica {
   // The next chain's latest configuration among those entries.
   pub readonly neighbor: Config,
   pub readonly is_frozen: Bool = false,
-  write_ids: Set<Int>,
+  index: LogIndex,
 }
   claim @position < @config.members.size
   claim @committed <= @log.size and @log[..@committed].has(:appoint(@neighbor))
   claim appoints_last(@log, @committed, @neighbor)
-  claim every id: Int { @write_ids.has(id) == holds_write(@log, id) }
+  claim describes(@index, @log)
+
+// What a head has to know of its whole log, kept up as that grows so that it's never searched.
+data LogIndex {
+  writes: Map<Int, Size> = Map(),  // Where each write is, by its id.
+  latest_epoch: Size = 0,          // The highest that's appointed.
+}
+
+spec fn describes(index: LogIndex, log: [Entry]) -> Bool {
+  (every id, at in index.writes { log.get(at) is some(:assign(write)) and write.id == id })
+    and every entry in log {
+      match entry {
+        :assign(write) => index.writes.has(write.id)
+        :appoint(config) => config.id.epoch <= index.latest_epoch
+      }
+    }
+}
+
+// Takes in the log's entries from `start` on.
+fn LogIndex.catch_up(edit self, log: [Entry], start: Size) {
+  proved require start <= log.size and describes(self, log[..start])
+  claim describes(self, log)
+
+  for at in start..log.size {
+    invariant describes(self, log[..at])
+
+    match log[at] {
+      :assign(write) => @writes[write.id] = at
+      :appoint(config) => @latest_epoch = max(@latest_epoch, config.id.epoch)
+    }
+  }
+}
 
 // Every member starts with the same log, so all of it counts as committed.
 pub fn Replica.new(config: Config, position: Size, take log: List<Entry>) -> Replica {
   require position < config.members.size
 
   neighbor = last_appointment(log) else panic("every log begins with an appointment")
-  var write_ids = Set<Int>()
-  add_write_ids(edit write_ids, log)
-  Replica { config, position, committed: log.size, neighbor, write_ids, log }
+  var index = LogIndex {}
+  index.catch_up(log, 0)
+  Replica { config, position, committed: log.size, neighbor, index, log }
 }
 
 fn last_appointment(entries: [Entry]) -> Config? {
@@ -48,16 +80,6 @@ fn last_appointment(entries: [Entry]) -> Config? {
   none
 }
 
-fn add_write_ids(edit ids: Set<Int>, entries: [Entry]) {
-  claim every id: Int {
-    ids.has(id) == ((old ids).has(id) or holds_write(entries, id))
-  }
-
-  for entry in entries {
-    if entry is :assign(write) { ids.add(write.id) }
-  }
-}
-
 pub fn Replica.is_tail(self) -> Bool { @position == @config.members.size - 1 }
 
 pub fn Replica.is_active_head(self) -> Bool { @position == 0 and not @is_frozen }
@@ -72,11 +94,12 @@ pub fn Replica.submit(edit self, write: Write) -> List<Envelope> {
   claim may_advance(old self, self, :write(write)) and vouches_for_all(self, result)
   claim if @position == 0 and not @is_frozen { holds_write(@log, write.id) }
 
-  if not @is_active_head() { return [] }
-  if not @write_ids.has(write.id) { return @append([:assign(write)], @committed) }
+  // Retries go on for as long as a chain is stalled, so their cost mustn't grow with its log.
+  claim if holds_write(old @log, write.id) { cost.steps() <= 100 + write.customer.size }
 
-  index = @log[..@committed].find_last_where(entry => entry == :assign(write)) else return []
-  @receipts(index, index + 1)
+  if not @is_active_head() { return [] }
+  at = @index.writes.get(write.id) else return @append([:assign(write)], @committed)
+  if at < @committed and @log[at] == :assign(write) { @receipts(at, at + 1) } else { [] }
 }
 
 // Orders a configuration for the next chain, unless the log already has one for that epoch or
@@ -86,8 +109,7 @@ pub fn Replica.appoint(edit self, config: Config) -> List<Envelope> {
   claim continues(old self, self) and (@committed == old @committed or @is_tail())
   claim vouches_for_all(self, result)
 
-  if not @is_active_head() { return [] }
-  if @log.any(entry => entry is :appoint(other) and other.id.epoch >= config.id.epoch) { return [] }
+  if not @is_active_head() or config.id.epoch <= @index.latest_epoch { return [] }
   @append([:appoint(config)], @committed)
 }
 
@@ -125,7 +147,7 @@ fn Replica.append(edit self, entries: [Entry], start: Size) -> List<Envelope> {
   claim @committed == if @is_tail() { @log.size } else { old @committed }
 
   @log.extend(entries)
-  add_write_ids(edit @write_ids, entries)
+  @index.catch_up(@log, @log.size - entries.size)
   if not @is_tail() { return [@forward(start)] }
 
   first_new = @committed
