@@ -361,3 +361,19 @@ test "a run goes on for about two seconds after an outage or a flaky spell ends"
   run = played(each("at 0 isolate b5 for 9000", "at 0 flaky 0% for 9000"), 1)
   expect 11_000 <= run.now <= 11_100
 }
+
+test "a member that missed the commit hears of it from those that have joined" {
+  // A's head and tail die once they've told b1 and b3, and then only B can repair A.
+  trouble = "at 0 suspect b2\nat 115 isolate b4 for 100\nat 150 crash a1\nat 150 crash a3"
+  run = played("chains 2\n{trouble}", 1)
+  expect run.timeline.any(step => step.event is :commits(_, _) and 115 <= step.at < 150)
+  expect run.repairs() == ["B.1 [b1 b3 b4]", "A.1 [a2 a4 a5]"] and run.verdict() == :healthy
+}
+
+test "a middle member that alone knows of a commit passes it on" {
+  // Of A.1 only a2 lives to join, which commits B.1. C breaks before it can repair A again.
+  trouble = "at 310 crash a1\nat 310 crash a4\nat 320 crash c2"
+  run = played("at 0 suspect b2\nat 0 crash a3\n{trouble}", 1)
+  expect run.repairs() == ["A.1 [a1 a2 a4]", "B.1 [b1 b3 b4]", "C.1 [c1 c3 c4]", "A.2 [a2 a5]"]
+  expect run.verdict() == :healthy
+}
