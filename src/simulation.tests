@@ -1,8 +1,8 @@
 import ./generator
 import ./center { Center, Submission }
 import ./cluster { Packet }
-import ./protocol { Chain, Envelope, Write, to_server }
-import ./samples { FewFaults, SmallLayout, rough_scenario }
+import ./protocol { Chain, ConfigId, Envelope, Write, to_server }
+import ./samples { FewFaults, SmallLayout, a, b, rough_scenario }
 import ./scenario { Cue }
 import ./server { Input, Server }
 
@@ -103,11 +103,25 @@ fn expect_final(edit run: Simulation) {
   }
 }
 
+// Some server that's up has joined the configuration, or has it in its log as committed.
+fn is_known(run: Simulation, config: Config) -> Bool {
+  run.carrier.cluster.servers.any((id, server) => {
+    not run.down.has(id)
+      and server.replica is some(replica)
+      and (replica.config == config or replica.log[..replica.committed].has(:appoint(config)))
+  })
+}
+
 fn expect_sound_ending(script: Scenario, seed: Int) -> diagnosis.Verdict {
   var run = play(script, seed)
   for finding in run.findings() {
     expect finding.condition != :repairable
     if finding.condition == :working { expect_all_stored(run, script, finding.config) }
+
+    // A chain with no member down or frozen needs no repair, but only word of its last one.
+    if finding.members.all(member => member.standing is :serving | :unaware) {
+      expect finding.condition == :working or not is_known(run, finding.config)
+    }
   }
 
   expect_final(edit run)
@@ -130,6 +144,39 @@ test "stray restarts and heavy loss leave no repair undone" (
 ) {
   set_time_limit(120s)
   _ = expect_sound_ending(rough_scenario(layout, faults, seed), seed)
+}
+
+// Repairs B, and as that's committed, cuts off some of B's servers and crashes some of the others.
+fn strike_at_commit(layout: Layout, seed: Int, edit rng: random.Rng) -> Scenario {
+  var script = Scenario { layout, cues: [Cue { at: 0, action: :suspect(b(1)) }] }
+
+  // Without its tail, A can't commit the proposal, and leaves it for its successor to inherit.
+  if rng.below(2) == 0 {
+    script.cues.push(Cue { at: 0, action: :crash(a(layout.members)) })
+  }
+
+  commit = play(script, seed).timeline.first_where(step => {
+    step.event is :commits(_, config) and config.id == ConfigId { chain: 1, epoch: 1 }
+  }) else return script
+
+  for chain in 0..layout.chains {
+    for id in layout.pool(chain) {
+      if rng.below(2) == 0 { continue }
+      action: Action = if chain == 1 { :isolate(id, 100) } else { :crash(id) }
+      script.cues.push(Cue { at: commit.at + rng.below(30), action })
+    }
+  }
+
+  script
+}
+
+test "faults at the moment of a commit leave no repair half done" (seed: Int) {
+  set_time_limit(120s)
+  var rng = random.new(seed)
+  for _ in 0..10 {
+    layout = Layout { chains: rng.between(2, 3), members: rng.between(2, 4), spares: 1 }
+    _ = expect_sound_ending(strike_at_commit(layout, seed, edit rng), seed)
+  }
 }
 
 test "generated scenarios end in every verdict" {
