@@ -16,6 +16,7 @@
 5. A circuit ends up with the last customer that it was assigned to, however often writes are retried.
 6. A broken chain gets repaired if one of its members is up and the chain before it works.
 7. If no chain can authorize a repair, the system stops and says why.
+8. A chain with no member down or frozen comes to work, if any server that's up knows its member list.
 
 ## Other rules that a user would notice
 - A circuit is stored on the chain whose index is its number modulo the number of chains, A being 0.
@@ -30,6 +31,8 @@
 - A head that has been replaced, but hasn't heard so, can still freeze the next chain. It can't commit
   a replacement, so the new head does.
 - A proposal that a chain's successor inherits is committed as soon as one member joins.
+- If every server that knows of a commit is down, the new members are listed as "never told of it",
+  and wait for the chain before them to restart or be repaired.
 - A chain whose members are all down is stuck until one restarts, even if others hold an old copy.
 - The center retries a write until it's acknowledged, with up to 16 out on each chain and one on each
   circuit. A write that ends up unacknowledged may or may not have been stored.

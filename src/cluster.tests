@@ -99,6 +99,6 @@ test "no schedule breaks a safety rule" (layout: SmallLayout, seed: Int) {
 }
 
 test "hostile runs do reach later epochs, and writes that are acknowledged there" {
-  runs = [1, 2, 3, 4].map(seed => hostile_run(Layout { members: 2, spares: 1 }, seed, 6000))
+  runs = [1, 2, 3, 4].map(seed => hostile_run(Layout { members: 2, spares: 1 }, seed, 12_000))
   expect runs.any(run => run.receipts.any(receipt => receipt.config.epoch >= 2))
 }

@@ -6,7 +6,7 @@ pub type Standing =
   | serving
   | frozen
   | down
-  | unaware  // It's up, but nobody is left to tell it that it's a member.
+  | unaware  // It's up, but hasn't heard that it's a member.
 
 pub data Member { id: ServerId, standing: Standing }
 

@@ -139,8 +139,6 @@ fn Server.keep(edit self, snapshot: Snapshot) {
   @snapshot = snapshot
 }
 
-// The head and the tail are the members that know what's committed. They go on announcing it even
-// when frozen, so that a repair that was authorized isn't left half done.
 fn Server.beat(self) -> List<Envelope> {
   replica = @replica else return []
   var mail = replica.resend()
@@ -148,13 +146,29 @@ fn Server.beat(self) -> List<Envelope> {
     mail.push(Envelope { to: :center, message: :announce(replica.config) })
   }
 
+  mail + @announce_neighbor(replica) + announce_own(replica)
+}
+
+// Members announce the next chain's configuration even when they're frozen, so that a repair that
+// was authorized isn't left half done. The head and the tail keep up with it, and tell the whole
+// pool. Another member only knows of one that it has inherited, but may be the last that does.
+fn Server.announce_neighbor(self, replica: Replica) -> List<Envelope> {
+  config = replica.neighbor
   if replica.position == 0 or replica.is_tail() {
-    for id in @layout.pool(replica.neighbor.id.chain) {
-      mail.push(to_server(id, :announce(replica.neighbor)))
-    }
+    return @layout.pool(config.id.chain).map(id => to_server(id, :announce(config)))
   }
 
-  mail
+  if config.id.epoch == 0 { [] } else { [to_server(config.members[0], :announce(config))] }
+}
+
+// Each member of a successor tells the next, and the tail tells the head. So once one has joined,
+// the rest don't depend on the chain that committed it.
+fn announce_own(replica: Replica) -> List<Envelope> {
+  config = replica.config
+  if config.id.epoch == 0 or config.members.size == 1 or replica.is_frozen { return [] }
+
+  next = config.members[(replica.position + 1) % config.members.size]
+  [to_server(next, :announce(config))]
 }
 
 // Keeps the watch on the latest configuration that this chain has committed for the next one.
