@@ -38,7 +38,7 @@ pub fn Server.new(id: ServerId, layout: Layout) -> Server {
 pub fn Server.handle(edit self, input: Input) -> List<Envelope> {
   claim may_step(old self, self, input) and may_send(self, input, result)
 
-  // A member that's told to freeze does so.
+  // A member that has joined freezes when it's told to.
   claim if input is :message(_, :freeze(id)) and old @replica is some(was) and was.config.id == id {
     @replica is some(now) and now.is_frozen
   }

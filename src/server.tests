@@ -23,6 +23,15 @@ test "a server freezes only under the configuration that's named" {
   expect head.hear(:write(sample_write(1))).is_empty() and head.log().size == 1
 }
 
+test "a member that hasn't joined yet neither freezes nor says that it has" {
+  var spare = Server(b(4), Layout {})
+  second = config_of(1, 1, [4])
+  _ = spare.hear(:snapshot(snapshot_with(0), :server(a(1))))
+  expect spare.hear(:freeze(second.id)) == [to_server(a(1), :status(none))]
+  expect spare.hear(:announce(second)) == [to_server(a(1), :status(none))]
+  expect spare.hear(:freeze(second.id)) == [to_server(a(1), :status(second.id))]
+}
+
 test "a log is copied only once it's frozen" {
   var head = Server(b(1), Layout {})
   _ = head.hear(:write(sample_write(0)))
