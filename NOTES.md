@@ -4,9 +4,17 @@
 - **Who says that repair is stuck?** A server can't tell a dead neighbor from a slow one, so it only
   stops taking writes and keeps asking. The simulator, which sees every server, gives the verdict.
 - **May a ring that is frozen all the way round thaw itself?** We say no, even if every server is
-  healthy, since the spec lets no frozen server take another write. It stops for good.
+  healthy, since the spec lets no frozen server take another write. It stops for good. In a ring of
+  two, one brief outage can do that: `at 100 isolate a1 for 230` stops it for about half of all seeds,
+  since a1 comes back blaming B just as B freezes A. A manager could instead drop the suspicions that
+  it formed while it heard from nobody.
 - **What if there is no spare?** We let the replacement be shorter, down to one server, rather than
-  stop. It grows back only at its next repair, since growing means freezing a chain that works.
+  stop. It grows back only at its next repair, since growing means freezing a chain that works. So
+  if b2 to b5 are cut off for 600 ms, B is left with just b1, and is lost if that crashes hours later,
+  though the other four are up. A manager could instead refill a short chain once spares answer.
+- **May a lost chain go back to the servers that it replaced?** We say no, since they can't know
+  whether the successor acknowledged more. With `members 1`, `at 100 suspect b1` and `at 205 crash b2`,
+  B is stuck with "no log to copy" until b2 restarts, though b1 is up and has every write.
 
 ## Rules that must always hold
 1. A frozen server never accepts another write under its old configuration.
@@ -21,7 +29,8 @@
 ## Other rules that a user would notice
 - A circuit is stored on the chain whose index is its number modulo the number of chains, A being 0.
 - A message takes 1 to 10 ms, and a flaky network may add up to 500 ms.
-- A flaky network loses a third of its share, holds up a third and repeats a third.
+- A flaky network loses a third of its share, holds up a third and repeats a third. Spells that
+  overlap act one after the other, so two of 50% mishandle 75%.
 - A server misses the messages that arrive while it's down or cut off. Those that it sent earlier
   still arrive.
 - Every node acts on a timer each 50 ms. A member is suspected once it has missed four of those in a
@@ -36,5 +45,7 @@
 - A chain whose members are all down is stuck until one restarts, even if others hold an old copy.
 - The center retries a write until it's acknowledged, with up to 16 out on each chain and one on each
   circuit. A write that ends up unacknowledged may or may not have been stored.
+- A chain's writes go out in the order that they were asked for, so one that's waiting for its circuit
+  holds up those behind it.
 - A run goes on past its script until nothing has changed for about two seconds (four with the longest
   chains). The verdict is on that final state, so it leaves out a stall that a restart cured.
