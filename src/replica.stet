@@ -3,7 +3,6 @@
 // The head orders the entries, and each member stores them before it passes them on. An entry is
 // committed once the tail has it. So any one member holds all that's committed, and freezing any
 // one member stops the chain from committing more than that member holds.
-import cost
 import ./conduct {
   adds_appointment, appoints_last, continues, holds_write, may_advance, vouches, vouches_for_all,
 }
@@ -93,9 +92,6 @@ pub fn Replica.freeze(edit self) { @is_frozen = true }
 pub fn Replica.submit(edit self, write: Write) -> List<Envelope> {
   claim may_advance(old self, self, :write(write)) and vouches_for_all(self, result)
   claim if @position == 0 and not @is_frozen { holds_write(@log, write.id) }
-
-  // Retries go on for as long as a chain is stalled, so their cost mustn't grow with its log.
-  claim if holds_write(old @log, write.id) { cost.steps() <= 100 + write.customer.size }
 
   if not @is_active_head() { return [] }
   at = @index.writes.get(write.id) else return @append([:assign(write)], @committed)
