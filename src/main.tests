@@ -7,6 +7,9 @@ const stuck_ring: [u8] = embed "../scenarios/stuck-ring.txt"
 const stuck_ring_report: [u8] = embed "../test/expected/stuck-ring.out"
 const lost_chain: [u8] = embed "../scenarios/lost-chain.txt"
 const lost_chain_report: [u8] = embed "../test/expected/lost-chain.out"
+const head_cut_off_report: [u8] = embed "../test/expected/head-cut-off.out"
+const both_heads_cut_off_report: [u8] = embed "../test/expected/both-heads-cut-off.out"
+const pool_cut_off_report: [u8] = embed "../test/expected/pool-cut-off.out"
 
 fn with_tool(scene: fn()) { scenarios.run(main, autostart: false, scene) }
 
@@ -27,6 +30,31 @@ test "a ring that's stuck, wholly or in part, says why and exits with 1" with sc
       == CommandResult { exit_code: 1, stdout: stuck_ring_report.utf8_lossy() }
     expect run_on(lost_chain)
       == CommandResult { exit_code: 1, stdout: lost_chain_report.utf8_lossy() }
+  })
+}
+
+test "a head that's briefly cut off is replaced, and the next chain is left alone" with scenarios {
+  with_tool(() => {
+    expect run_on("chains 2\nat 100 isolate a1 for 230\n")
+      == CommandResult { stdout: head_cut_off_report.utf8_lossy() }
+  })
+}
+
+test "heads that can't hear each other's chains blame nobody" with scenarios {
+  both_heads = """
+    chains 2
+    at 100 isolate a1 for 1000
+    at 100 isolate b1 for 1000
+    at 500 assign 100 acme
+    at 500 assign 101 globex
+    """
+  var pool = "chains 2\n"
+  for number in 1..=5 { pool.add("at 100 isolate b{number} for 600\n") }
+
+  with_tool(() => {
+    expect run_on(both_heads, "--seed 2")
+      == CommandResult { stdout: both_heads_cut_off_report.utf8_lossy() }
+    expect run_on(pool, "--seed 8") == CommandResult { stdout: pool_cut_off_report.utf8_lossy() }
   })
 }
 
