@@ -179,6 +179,23 @@ test "faults at the moment of a commit leave no repair half done" (seed: Int) {
   }
 }
 
+test "cutting off any one server leaves no chain stuck, and replaces no chain but its own" (
+  layout: SmallLayout,
+  seed: Int,
+) {
+  set_time_limit(120s)
+  var rng = random.new(seed)
+  for id in layout.pool(rng.below(layout.chains)) {
+    // The first of these ends at about the time that it's noticed.
+    for length in [rng.between(150, 300), rng.below(3000)] {
+      cue = Cue { at: rng.below(150), action: :isolate(id, length) }
+      run = play(Scenario { layout, cues: [cue] }, seed)
+      expect run.verdict() == :healthy
+      expect run.carrier.cluster.ledger.repairs.all(repair => repair.replaced.members.has(id))
+    }
+  }
+}
+
 test "generated scenarios end in every verdict" {
   set_time_limit(120s)
   var verdicts = Set<diagnosis.Verdict>()
@@ -189,6 +206,46 @@ test "generated scenarios end in every verdict" {
   }
 
   expect verdicts == Set.of(diagnosis.Verdict.all)
+}
+
+// Works out from one server's inputs whom it should suspect, by the rules in NOTES.md.
+type Tally {
+  managed: Config? = none,
+  heard_since_beat: Set<Chain>? = none,  // This is none until its first beat.
+  missed: Map<ServerId, Int> = Map(),
+  suspects: Set<ServerId> = Set(),
+}
+
+fn Tally.count(edit self, server: Server, input: Input) {
+  replica = server.replica
+  managed = if replica?.position == 0 and replica?.is_frozen == false {
+    replica?.neighbor
+  } else {
+    none
+  }
+
+  if managed != @managed or input is :restart {
+    self = Tally { managed, heard_since_beat: @heard_since_beat }
+  }
+
+  match input {
+    :message(:server(id), message) => {
+      if edit @heard_since_beat is some(chains) { chains.add(id.chain) }
+      if message is :status(_) { @missed[id] = 0 }
+    }
+    :beat => {
+      if managed is some(config) and (@heard_since_beat?.has(config.id.chain) else true) {
+        for id in config.members {
+          if @missed.get(id) == 4 { @suspects.add(id) }
+          @missed.increment(id)
+        }
+      }
+
+      @heard_since_beat = Set<Chain>()
+    }
+    :suspicion(id) => @suspects.add(id)
+    :message(:center, _) | :restart => {}
+  }
 }
 
 // Follows a run with nodes of its own, and gives each just the inputs that README.md and NOTES.md
@@ -202,6 +259,7 @@ type Shadow {
   last_beats: Map<Address, Int> = Map(),
   deadlines: Map<Ticket, Deadline> = Map(),
   fates: Fates = Fates {},
+  tallies: Map<ServerId, Tally> = Map(),
 }
 
 data Deadline { sent_at: Int, max_delay: Int, is_alone: Bool }
@@ -236,7 +294,12 @@ fn from_center(submissions: [Submission]) -> List<Packet> {
 
 fn Shadow.give(edit self, id: ServerId, input: Input) -> List<Packet> {
   if @is_down(id) { return [] }
-  @servers[id].handle(input).map(envelope => Packet { from: :server(id), envelope })
+
+  edit tally = @tallies.get_or_insert(id, Tally {})
+  tally.count(@servers[id], input)
+  mail = @servers[id].handle(input)
+  expect Set.of(@servers[id].watch?.suspects() else []) == tally.suspects
+  mail.map(envelope => Packet { from: :server(id), envelope })
 }
 
 fn Shadow.act(edit self, action: Action) -> List<Packet> {
