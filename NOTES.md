@@ -4,10 +4,7 @@
 - **Who says that repair is stuck?** A server can't tell a dead neighbor from a slow one, so it only
   stops taking writes and keeps asking. The simulator, which sees every server, gives the verdict.
 - **May a ring that is frozen all the way round thaw itself?** We say no, even if every server is
-  healthy, since the spec lets no frozen server take another write. It stops for good. In a ring of
-  two, one brief outage can do that: `at 100 isolate a1 for 230` stops it for about half of all seeds,
-  since a1 comes back blaming B just as B freezes A. A manager could instead drop the suspicions that
-  it formed while it heard from nobody.
+  healthy, since the spec lets no frozen server take another write. It stops for good.
 - **What if there is no spare?** We let the replacement be shorter, down to one server, rather than
   stop. It grows back only at its next repair, since growing means freezing a chain that works. So
   if b2 to b5 are cut off for 600 ms, B is left with just b1, and is lost if that crashes hours later,
@@ -25,6 +22,9 @@
 6. A broken chain gets repaired if one of its members is up and the chain before it works.
 7. If no chain can authorize a repair, the system stops and says why.
 8. A chain with no member down or frozen comes to work, if any server that's up knows its member list.
+9. Cutting off any one server, once and for any length of time, with no other fault, never leaves a
+   chain stuck.
+10. A manager that hears nothing from the next chain forms no suspicion of its own.
 
 ## Other rules that a user would notice
 - A circuit is stored on the chain whose index is its number modulo the number of chains, A being 0.
@@ -35,6 +35,9 @@
   still arrive.
 - Every node acts on a timer each 50 ms. A member is suspected once it has missed four of those in a
   row, and the suspicion stands even if it answers later.
+- If a manager has heard from none of the next chain's servers, members or spares, since its last
+  beat, that beat neither adds to their missed beats nor clears them. A suspicion that it has already
+  formed still stands, and a `suspect` line acts at once, even on a manager that's cut off.
 - A replacement keeps the trusted members in order, and then takes spares that answer, and then
   suspects that answer. A server that was replaced becomes a spare of its own chain.
 - A head that has been replaced, but hasn't heard so, can still freeze the next chain. It can't commit

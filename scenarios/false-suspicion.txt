@@ -1,4 +1,4 @@
-# B's head is cut off, but keeps running. It's replaced, and meanwhile it blames all of C.
+# B's head is cut off, but keeps running. It's replaced, and C is left alone.
 at 0 assign 100 acme
 at 100 isolate b1 for 800
 at 110 assign 100 globex

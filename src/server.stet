@@ -18,6 +18,8 @@ pub type Server {
   pub readonly snapshot: Snapshot? = none,
   // Only a head that isn't frozen acts on this. It's the only field that a restart loses.
   pub readonly watch: Watch? = none,
+  // No message has come from any of the next chain's servers since this one's last beat.
+  is_neighbor_silent: Bool = false,
 }
   // A frozen server never accepts another write under its old configuration. It can only move on
   // to a later one, and never goes back.
@@ -45,8 +47,14 @@ pub fn Server.handle(edit self, input: Input) -> List<Envelope> {
 
   @refresh_watch()
   match input {
-    :message(from, message) => @receive(from, message)
-    :beat => @beat() + @drive_repair()
+    :message(from, message) => {
+      if from is :server(id) and id.chain == @layout.next(@id.chain) { @is_neighbor_silent = false }
+      @receive(from, message)
+    }
+    :beat => {
+      @count_beat()
+      @beat() + @drive_repair()
+    }
     :suspicion(id) => {
       if edit @watch is some(watch) { watch.suspect(id) }
       []
@@ -180,10 +188,16 @@ fn Server.refresh_watch(edit self) {
   }
 }
 
+// A manager that hears from none of the next chain may be the one that's cut off, so such a beat
+// counts against nobody.
+fn Server.count_beat(edit self) {
+  if not @is_neighbor_silent and edit @watch is some(watch) { watch.beat() }
+  @is_neighbor_silent = true
+}
+
 // Each beat asks again for what the repair still needs, which also makes up for lost messages.
 fn Server.drive_repair(edit self) -> List<Envelope> {
   edit watch = @watch else return []
-  watch.beat()
   if not watch.needs_repair() or @replica?.proposal() is not none { return [] }
 
   id = watch.config.id

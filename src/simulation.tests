@@ -455,11 +455,26 @@ test "a manager that restarts forgets its suspicion" (seed: Int) {
   expect played("at 100 suspect b2\nat 100 restart a1", seed).repairs().is_empty()
 }
 
-test "a server that's cut off isn't heard" (seed: Int) {
-  // It hears from nobody, so it blames all of B, but it can't freeze b3 until it's back.
-  run = played("chains 2\nat 0 isolate a1 for 900\nat 0 crash b1\nat 0 crash b2", seed)
-  expect run.timeline.any(step => step.event.sentence() == "a1 suspects b3, which is in fact up")
+test "a manager that's cut off acts on an alarm at once, but isn't heard until it's back" (
+  seed: Int,
+) {
+  trouble = "chains 2\nat 0 isolate a1 for 900\nat 0 crash b1\nat 0 crash b2"
+  run = played("{trouble}\nat 200 suspect b3", seed)
+  expect run.timeline.has(Step { at: 200, event: :suspects(a(1), b(3), true) })
   expect not run.timeline.any(step => step.at <= 900 and step.event is :freezes(_, _, _))
+  expect run.timeline.any(
+    step => step.at <= 960 and step.event == :freezes(b(3), ConfigId { chain: 1, epoch: 0 }, 1)
+  )
+}
+
+test "a member that went down during a silence is replaced once the others answer" (seed: Int) {
+  silence = each(
+    "at 100 isolate b1 for 900\nat 100 isolate b3 for 900",
+    "at 100 crash b1\nat 100 crash b3\nat 1000 restart b1\nat 1000 restart b3",
+  )
+  run = played("spares 0\nat 100 crash b2\n{silence}", seed)
+  expect run.timeline.all(step => step.event is :cue(_) or step.at > 1000)
+  expect run.repairs() == ["B.1 [b1 b3]"] and run.verdict() == :healthy
 }
 
 test "a short flaky spell doesn't end a longer one" {
