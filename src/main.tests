@@ -58,12 +58,6 @@ test "heads that can't hear each other's chains blame nobody" with scenarios {
   })
 }
 
-test "an empty scenario leaves the ring healthy" with scenarios {
-  with_tool(() => {
-    expect run_command("run -", input: "").stdout.ends_with("0 of 0\nHEALTHY: every chain works.\n")
-  })
-}
-
 fn refusal(message: Str) -> CommandResult {
   CommandResult { exit_code: 2, stderr: "chains: {message}\n" }
 }
@@ -73,6 +67,14 @@ test "bad input exits with 2" with scenarios {
     expect run_command("run x") == refusal(`"x": no such file or folder`)
     expect run_on("\nat 5 crash z9") == refusal("line 2: this ring has no such server")
     expect run_on([255]) == refusal("the scenario isn't UTF-8")
+  })
+}
+
+test "an empty scenario is refused" with scenarios {
+  with_tool(() => {
+    expect run_command("run -", input: "") == refusal("the scenario is empty")
+    expect run_on("# Nothing is planned yet.\n\n   \n  # at 100 crash b2\n")
+      == refusal("the scenario is empty")
   })
 }
 
