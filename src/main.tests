@@ -78,6 +78,34 @@ test "an empty scenario is refused" with scenarios {
   })
 }
 
+// The layout's lines give its defaults, so that they change nothing but still count.
+table Line | words: Str             | is_real: Bool {
+  blank    | ""                     | false
+  spaces   | " \t "                 | false
+  comment  | "#chains 2"            | false
+  indented | "  # at 0 crash a1"    | false
+  chains   | "chains 3"             | true
+  members  | "members 3 # as usual" | true
+  spares   | " spares 2"            | true
+  cue      | "at 0 assign 1 acme"   | true
+}
+
+type FewLines = List<Line> where it.size <= 4
+
+test "a scenario gets a verdict exactly when it has a real line" (lines: FewLines, is_crlf: Bool)
+    with scenarios {
+  in_order = lines.sorted_by(line => line == :cue)
+  script = in_order.map(line => line.words).join(if is_crlf { "\r\n" } else { "\n" })
+  with_tool(() => {
+    outcome = run_command("run -", input: script)
+    if lines.any(line => line.is_real) {
+      expect outcome.exit_code == 0 and outcome.stdout.ends_with("HEALTHY: every chain works.\n")
+    } else {
+      expect outcome == refusal("the scenario is empty")
+    }
+  })
+}
+
 test "a generated scenario can be run" with scenarios {
   with_tool(() => {
     script = run_command("generate --chains 2 --members 1 --spares 0 --faults 0").stdout
