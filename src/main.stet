@@ -61,8 +61,11 @@ fn run(file: cli.FileOrDash, options: Run) -> u8 {
   }
 
   text = bytes.utf8() else return complain(bad_input_code, "the scenario isn't UTF-8")
-  script = scenario.parse(text) catch bad {
-    return complain(bad_input_code, "line {bad.number}: {bad.problem.message}")
+  script = scenario.parse(text) catch e {
+    return complain(bad_input_code, match e {
+      scenario.BadLine(bad) => "line {bad.number}: {bad.problem.message}"
+      scenario.Empty(_) => "the scenario is empty"
+    })
   }
 
   played = simulation.play(script, options.seed)

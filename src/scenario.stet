@@ -20,6 +20,9 @@ pub data Scenario { layout: Layout = Layout {}, cues: List<Cue> = [] }
 
 pub data BadLine { number: Int, problem: Problem }
 
+// The text has nothing but blank lines and comments.
+pub data Empty {}
+
 pub table Problem | message: Str {
   unknown_line    | "expected `chains N`, `members N`, `spares N` or `at MS ACTION`"
   unknown_action  | "expected assign, crash, restart, suspect, isolate or flaky, as in --help"
@@ -36,21 +39,24 @@ pub table Problem | message: Str {
 }
 
 pub fn parse(text: Str) -> Scenario {
-  var scenario = Scenario {}
+  var scenario = Scenario {}, is_empty = true
   for index, line in text.lines() {
     words = line.words().list()
     comment_at = words.find_where(word => word.starts_with("#")) else words.size
+    if comment_at == 0 { continue }
+
+    is_empty = false
     scenario.read_line(words[..comment_at]) catch problem {
       fail BadLine { number: index + 1, problem }
     }
   }
 
+  if is_empty { fail Empty {} }
   scenario
 }
 
 fn Scenario.read_line(edit self, words: [Str]) {
   match words {
-    [] => {}
     ["at", time, ..] => {
       at = parse_time(time)
       @cues.push(Cue { at, action: parse_action(words[2..], @layout) })

@@ -30,12 +30,13 @@ test "every kind of line is read, and written back the same" {
 }
 
 test "a comment begins at a word that begins with #" {
-  expect parse("# nothing\n\n") == Scenario {}
+  expect parse("# nothing\n\n") fails Empty {}
+  expect parse("# nothing\n\nchains 3") == Scenario {}
   expect parse("at 5 assign 1 site#2 # why").cues == [Cue { at: 5, action: :assign(1, "site#2") }]
 }
 
 fn problem_in(line: Str) -> Problem? {
-  _ = parse(line) catch bad { return bad.problem }
+  _ = parse(line) catch BadLine(bad) { return bad.problem }
   none
 }
 
