@@ -10,6 +10,7 @@ const lost_chain_report: [u8] = embed "../test/expected/lost-chain.out"
 const head_cut_off_report: [u8] = embed "../test/expected/head-cut-off.out"
 const both_heads_cut_off_report: [u8] = embed "../test/expected/both-heads-cut-off.out"
 const pool_cut_off_report: [u8] = embed "../test/expected/pool-cut-off.out"
+const short_chain_report: [u8] = embed "../test/expected/short-chain.out"
 
 fn with_tool(scene: fn()) { scenarios.run(main, autostart: false, scene) }
 
@@ -55,6 +56,16 @@ test "heads that can't hear each other's chains blame nobody" with scenarios {
     expect run_on(both_heads, "--seed 2")
       == CommandResult { stdout: both_heads_cut_off_report.utf8_lossy() }
     expect run_on(pool, "--seed 8") == CommandResult { stdout: pool_cut_off_report.utf8_lossy() }
+  })
+}
+
+test "a chain that works with too few members says so, and is still healthy" with scenarios {
+  with_tool(() => {
+    expect run_on("spares 0\nat 100 crash b2\n")
+      == CommandResult { stdout: short_chain_report.utf8_lossy() }
+
+    alone = run_on("spares 0\nat 100 crash b2\nat 100 crash b3\n")
+    expect alone.stdout.contains("\n  B.1 [b1] works, with only 1 of its 3 members\n")
   })
 }
 
