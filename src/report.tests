@@ -42,7 +42,11 @@ fn unacknowledged(run: Simulation, chain: Int) -> Int {
 }
 
 fn expected_chain(run: Simulation, config: Config) -> List<Text> {
-  if works(run, config) { return ["{config} works"] }
+  if works(run, config) {
+    (size, full_size) = (config.members.size, run.carrier.cluster.layout.members)
+    if size == full_size { return ["{config} works"] }
+    return ["{config} works, with only {size} of its {full_size} members"]
+  }
 
   manager = manager_letter(config, run.carrier.cluster.layout)
   var lines: List<Text> = [
@@ -120,4 +124,15 @@ test "the report says what happened" (layout: SmallLayout, faults: FewFaults, se
 test "a member is listed as never told if its manager died on committing" {
   text = expect_true_report(scenario.parse("members 1\nat 0 suspect b1\nat 110 crash a1"), 1)
   expect text.contains("B.1 [b2] is stuck") and text.contains("never told of it: b2")
+}
+
+test "a short chain is warned of while it works, and not once it's stuck" {
+  members = each(2..=4)
+  left = each(1..members)
+  var script = "chains 2\nmembers {members}\nspares 0\n"
+  for number in left + 1..=members { script.add("at 0 crash b{number}\n") }
+  expect expect_true_report(scenario.parse(script), 1).contains("with only {left} of")
+
+  script.add("at 1000 crash a1\nat 1000 crash b1\n")
+  expect not expect_true_report(scenario.parse(script), 1).contains("with only")
 }
