@@ -1,6 +1,6 @@
 // The text that a run prints.
 import ./diagnosis { Finding, Standing, Verdict, manager_of }
-import ./protocol { chain_name, server_names }
+import ./protocol { Config, Layout, chain_name, server_names }
 import ./simulation { Simulation }
 
 pub fn report(run: Simulation, shows_writes: Bool) -> Text {
@@ -46,7 +46,7 @@ fn chain_lines(run: Simulation, finding: Finding) -> List<Text> {
   chain = finding.config.id.chain
   manager = chain_name(manager_of(chain, run.carrier.cluster.layout.chains))
   obstacle = match finding.condition {
-    :working => return ["{finding.config} works"]
+    :working => return [working_line(finding.config, run.carrier.cluster.layout)]
     :waiting => "only chain {manager} can authorize its repair, and {manager} is broken too"
     :lost => "no member is up, so there's no log to copy"
     :repairable => panic("the run ended before a repair that could be made")
@@ -65,6 +65,11 @@ fn chain_lines(run: Simulation, finding: Finding) -> List<Text> {
   waiting = run.carrier.center.unacknowledged(chain)
   if waiting > 0 { lines.push("    unacknowledged writes: {waiting}") }
   lines
+}
+
+fn working_line(config: Config, layout: Layout) -> Text {
+  if config.members.size >= layout.members { return "{config} works" }
+  "{config} works, with only {config.members.size} of its {layout.members} members"
 }
 
 fn circuit_lines(run: Simulation) -> List<Text> {
