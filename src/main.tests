@@ -11,6 +11,8 @@ const head_cut_off_report: [u8] = embed "../test/expected/head-cut-off.out"
 const both_heads_cut_off_report: [u8] = embed "../test/expected/both-heads-cut-off.out"
 const pool_cut_off_report: [u8] = embed "../test/expected/pool-cut-off.out"
 const short_chain_report: [u8] = embed "../test/expected/short-chain.out"
+const seed_2_report: [u8] = embed "../test/expected/run-seed-2.out"
+const seed_2_script: [u8] = embed "../test/expected/generate-seed-2.out"
 
 fn with_tool(scene: fn()) { scenarios.run(main, autostart: false, scene) }
 
@@ -123,5 +125,29 @@ test "a generated scenario can be run" with scenarios {
     expect script.starts_with("chains 2\nmembers 1\nspares 0\n")
     expect run_on(script).stdout.ends_with("4 of 4\nHEALTHY: every chain works.\n")
     expect run_command("generate --chains 1").exit_code == 2
+  })
+}
+
+test "a seed that somebody noted replays the same run, and the same scenario" with scenarios {
+  with_tool(() => {
+    expect run_on("at 100 crash b2\n", "--seed 2")
+      == CommandResult { stdout: seed_2_report.utf8_lossy() }
+    expect run_command("generate --seed 2 --faults 2")
+      == CommandResult { stdout: seed_2_script.utf8_lossy() }
+  })
+}
+
+test "--seed decides the run" (seed: Int) with scenarios {
+  script = "at 100 crash b2\n"
+  stdout = report(simulation.play(scenario.parse(script), seed), false)
+  with_tool(() => {
+    expect run_on(script, "--seed {seed}") == CommandResult { stdout }
+  })
+}
+
+test "--seed decides the generated scenario" (seed: Int) with scenarios {
+  stdout = generator.generate(Layout {}, 2, seed).script()
+  with_tool(() => {
+    expect run_command("generate --seed {seed} --faults 2") == CommandResult { stdout }
   })
 }
