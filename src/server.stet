@@ -7,7 +7,7 @@ import ./protocol {
   Address, Config, ConfigId, Envelope, Layout, Members, Message, ServerId, Snapshot, to_server,
 }
 import ./replica { Replica }
-import ./watch { Watch }
+import ./watch { Watch, blames }
 
 pub type Server {
   pub readonly id: ServerId,
@@ -45,6 +45,20 @@ pub fn Server.handle(edit self, input: Input) -> List<Envelope> {
     @replica is some(now) and now.is_frozen
   }
 
+  // A manager that hears nothing from the next chain forms no suspicion of its own.
+  claim every number: Size {
+    if suspects(self, number) and not suspects(old self, number) {
+      (input is :suspicion(id) and id.number == number)
+        or (input is :beat and not old @is_neighbor_silent)
+    }
+  }
+
+  claim @is_neighbor_silent == match input {
+    :beat => true
+    :message(:server(id), _) if id.chain == @layout.next(@id.chain) => false
+    else => old @is_neighbor_silent
+  }
+
   @refresh_watch()
   match input {
     :message(from, message) => {
@@ -64,6 +78,10 @@ pub fn Server.handle(edit self, input: Input) -> List<Envelope> {
       []
     }
   }
+}
+
+spec fn suspects(server: Server, number: Size) -> Bool {
+  server.watch is some(watch) and blames(watch, number)
 }
 
 // The configuration under which this server is frozen, if it is.

@@ -46,7 +46,16 @@ pub fn Watch.suspect(edit self, id: ServerId) {
   if @config.members.has(id) { @peers[id.number].is_suspect = true }
 }
 
+// It suspects the server that has this number in the pool.
+pub spec fn blames(watch: Watch, number: Size) -> Bool {
+  watch.peers.get(number) is some(peer) and peer.is_suspect
+}
+
 pub fn Watch.suspects(self) -> List<ServerId> {
+  claim every id: ServerId {
+    result.has(id) == (@config.members.has(id) and blames(self, id.number))
+  }
+
   @config.members.filter(id => @peers[id.number].is_suspect)
 }
 
