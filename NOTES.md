@@ -1,17 +1,24 @@
 # Notes
 
 ## Open questions about the spec
-- **Who says that repair is stuck?** A server can't tell a dead neighbor from a slow one, so it only
-  stops taking writes and keeps asking. The simulator, which sees every server, gives the verdict.
-- **May a ring that is frozen all the way round thaw itself?** We say no, even if every server is
-  healthy, since the spec lets no frozen server take another write. It stops for good.
-- **What if there is no spare?** We let the replacement be shorter, down to one server, rather than
-  stop. It grows back only at its next repair, since growing means freezing a chain that works. So
-  if b2 to b5 are cut off for 600 ms, B is left with just b1, and is lost if that crashes hours later,
-  though the other four are up. A manager could instead refill a short chain once spares answer.
-- **May a lost chain go back to the servers that it replaced?** We say no, since they can't know
-  whether the successor acknowledged more. With `members 1`, `at 100 suspect b1` and `at 205 crash b2`,
-  B is stuck with "no log to copy" until b2 restarts, though b1 is up and has every write.
+- **What counts as hearing from the next chain?** We say any message from one of its servers. In a ring
+  of two, that includes what they send as this chain's managers. But a server's own missed beats are
+  cleared only by its answer to an announcement or a freeze.
+- **Can a server's very first beat be silent?** We say no, since it has no last beat, so it counts. A
+  new or restarted manager does have one, and goes by what it has heard since.
+
+## Questions that the owner has settled
+- **A silent beat counts against nobody.** If a manager has heard from none of the next chain's servers,
+  members or spares, since its last beat, that beat neither adds to their missed beats nor clears them.
+  A suspicion that it has already formed still stands, and a `suspect` line acts at once, even on a
+  manager that's cut off.
+- **The simulator gives the verdict.** A server can't tell a dead neighbor from a slow one, so it only
+  stops taking writes and keeps asking.
+- **A ring that's frozen all the way round never thaws itself,** even if every server is up.
+- **A replacement may be short,** down to one server, and grows back only at its next repair. A chain
+  that works is never frozen to refill it unless the user asks for that, so for now the report's
+  warning is all.
+- **A lost chain never goes back to the servers that it replaced,** even if they have every write.
 
 ## Rules that must always hold
 1. A frozen server never accepts another write under its old configuration.
@@ -35,9 +42,6 @@
   still arrive.
 - Every node acts on a timer each 50 ms. A member is suspected once it has missed four of those in a
   row, and the suspicion stands even if it answers later.
-- If a manager has heard from none of the next chain's servers, members or spares, since its last
-  beat, that beat neither adds to their missed beats nor clears them. A suspicion that it has already
-  formed still stands, and a `suspect` line acts at once, even on a manager that's cut off.
 - A replacement keeps the trusted members in order, and then takes spares that answer, and then
   suspects that answer. A server that was replaced becomes a spare of its own chain.
 - A head that has been replaced, but hasn't heard so, can still freeze the next chain. It can't commit
