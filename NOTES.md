@@ -1,23 +1,30 @@
 # Notes
 
 ## Open questions about the spec
-- **What counts as hearing from the next chain?** We say any message from one of its servers. In a ring
-  of two, that includes what they send as this chain's managers. But a server's own missed beats are
-  cleared only by its answer to an announcement or a freeze.
-- **Can a server's very first beat be silent?** We say no, since it has no last beat, so it counts. A
-  new or restarted manager does have one, and goes by what it has heard since.
+- **What if a short chain has none of the three reasons?** We print no `not refilled` line. That happens
+  if the chain before it works but is never steady, because its own manager is in a broken chain and
+  never learns that its last repair was committed.
+- **May a refill begin before its manager knows what it's refilling?** A manager that restarts just as its
+  proposal is committed no longer counts as replacing, so we say yes. As in any repair, it freezes
+  nothing until it has learned of that commit.
+- **Should the message for an unknown action list `refill`?** We say no, since a scenario with no `refill`
+  line has to print what it always has. A malformed `refill` line gets a message of its own.
 
 ## Questions that the owner has settled
 - **A silent beat counts against nobody.** If a manager has heard from none of the next chain's servers,
   members or spares, since its last beat, that beat neither adds to their missed beats nor clears them.
   A suspicion that it has already formed still stands, and a `suspect` line acts at once, even on a
   manager that's cut off.
+- **Any message from one of the next chain's servers counts as hearing from it.** In a ring of two, that
+  includes what they send as this chain's managers. But a server's own missed beats are cleared only by
+  its answer to an announcement or a freeze.
+- **A server's very first beat counts,** since it has no last beat. A new or restarted manager does have
+  one, and goes by what it has heard since.
 - **The simulator gives the verdict.** A server can't tell a dead neighbor from a slow one, so it only
   stops taking writes and keeps asking.
 - **A ring that's frozen all the way round never thaws itself,** even if every server is up.
-- **A replacement may be short,** down to one server, and grows back only at its next repair. A chain
-  that works is never frozen to refill it unless the user asks for that, so for now the report's
-  warning is all.
+- **A replacement may be short,** down to one server, and grows back only at its next repair or
+  refill. A chain that works is never frozen to refill it unless a `refill` line asks for that.
 - **A lost chain never goes back to the servers that it replaced,** even if they have every write.
 
 ## Rules that must always hold
@@ -32,6 +39,20 @@
 9. Cutting off any one server, once and for any length of time, with no other fault, never leaves a
    chain stuck.
 10. A manager that hears nothing from the next chain forms no suspicion of its own.
+11. A chain's refill begins at its manager's beat exactly when, just before that beat:
+    - it has an open window, and fewer members than `members`,
+    - one of its spares is up and not cut off,
+    - it and the chain before it are steady, and
+    - the chain after it is steady, or has no member up.
+
+    Its manager is the head of the latest configuration of the chain before it. A chain is *steady* if
+    it works, no member is cut off, and its manager isn't replacing it. A manager that's up and unfrozen
+    is replacing it from when it suspects a member, finds one frozen or begins a refill, until it learns
+    of the commit or restarts.
+12. A refill is an ordinary repair with no suspect, so rules 1 to 3 hold through it.
+13. Refills alone never leave a chain stuck or shorter, even when every chain is short at once.
+14. On a healthy ring whose faults have played out, a long enough window fills each chain that it
+    covers, as far as the spares that are up allow.
 
 ## Other rules that a user would notice
 - A circuit is stored on the chain whose index is its number modulo the number of chains, A being 0.
@@ -56,3 +77,12 @@
   holds up those behind it.
 - A run goes on past its script until nothing has changed for about two seconds (four with the longest
   chains). The verdict is on that final state, so it leaves out a stall that a restart cured.
+- A window includes its start but not its end. One never shortens another, and an open one doesn't keep
+  a quiet run going.
+- A refill goes on after its window closes, and a new manager takes it over as it would any repair. A
+  chain that's still short, or becomes short again, can be refilled again.
+- A manager that restarts or is frozen forgets a refill, as it does a suspicion.
+- The repair order says "to refill it" of any configuration whose refill had begun, even if that was
+  forgotten and a fault replaced it later.
+- A working chain that ends short, and that any `refill` line covered, even for 0 ms, gets the first
+  true reason of these: no spare is up, the chain before it is broken, its window has closed.
