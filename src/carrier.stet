@@ -6,7 +6,7 @@ import ./circuits {
   lists_what_is_stored, receipt_keeps_step,
 }
 import ./cluster { Cluster, Ticket }
-import ./protocol { Address, Layout, ServerId, Write }
+import ./protocol { Address, ConfigId, Layout, ServerId, Write }
 import ./requests { Request, answers }
 
 pub type Carrier { pub readonly cluster: Cluster, pub readonly center: Center }
@@ -71,6 +71,12 @@ pub fn Carrier.duplicate(edit self, ticket: Ticket) { @cluster.duplicate(ticket)
 
 pub fn Carrier.suspect(edit self, manager: ServerId, member: ServerId) {
   @cluster.suspect(manager, member)
+  proof history_goes_on(old @cluster, @cluster, @center.requests)
+  proof circuits_follow(@cluster, @center)
+}
+
+pub fn Carrier.refill(edit self, manager: ServerId, config: ConfigId) {
+  @cluster.refill(manager, config)
   proof history_goes_on(old @cluster, @cluster, @center.requests)
   proof circuits_follow(@cluster, @center)
 }

@@ -16,8 +16,9 @@ pub type Server {
   pub readonly replica: Replica?,
   // A frozen member's log, kept in case this server is named in the successor.
   pub readonly snapshot: Snapshot? = none,
-  // Only a head that isn't frozen acts on this. It's the only field that a restart loses.
+  // Only a head that isn't frozen acts on these two. They're the only fields that a restart loses.
   pub readonly watch: Watch? = none,
+  pub readonly last_refill: ConfigId? = none,  // What the operator last told it to refill.
   // No message has come from any of the next chain's servers since this one's last beat.
   is_neighbor_silent: Bool = false,
 }
@@ -29,6 +30,7 @@ pub type Input =
   | message(from: Address, Message)
   | beat                 // Its timer has fired.
   | suspicion(ServerId)  // Its failure detector blames a member of the next chain.
+  | refill(ConfigId)     // The operator wants this configuration of the next chain replaced.
   | restart
 
 pub fn Server.new(id: ServerId, layout: Layout) -> Server {
@@ -73,8 +75,12 @@ pub fn Server.handle(edit self, input: Input) -> List<Envelope> {
       if edit @watch is some(watch) { watch.suspect(id) }
       []
     }
+    :refill(id) => {
+      @last_refill = id
+      []
+    }
     :restart => {
-      @watch = none
+      @stop_managing()
       []
     }
   }
@@ -88,6 +94,18 @@ spec fn suspects(server: Server, number: Size) -> Bool {
 pub fn Server.frozen_config(self) -> ConfigId? {
   replica = try @replica
   if replica.is_frozen { replica.config.id } else { none }
+}
+
+// It has set out to replace the next chain, and hasn't yet learned of the commit.
+pub fn Server.is_replacing(self) -> Bool {
+  replica = @replica else return false
+  if not replica.is_active_head() { return false }
+
+  // A refill may name a configuration that it has proposed, but doesn't yet know to be committed.
+  if @last_refill is some(id) and id.epoch >= replica.neighbor.id.epoch { return true }
+
+  // The watch outlasts a commit until the next input.
+  @watch is some(watch) and watch.config.id == replica.neighbor.id and watch.needs_repair()
 }
 
 fn Server.receive(edit self, from: Address, message: Message) -> List<Envelope> {
@@ -202,8 +220,13 @@ fn Server.refresh_watch(edit self) {
   if @replica is some(replica) and replica.is_active_head() {
     if @watch?.config.id != replica.neighbor.id { @watch = Watch(replica.neighbor, @layout) }
   } else {
-    @watch = none
+    @stop_managing()
   }
+}
+
+fn Server.stop_managing(edit self) {
+  @watch = none
+  @last_refill = none
 }
 
 // A manager that hears from none of the next chain may be the one that's cut off, so such a beat
@@ -216,9 +239,10 @@ fn Server.count_beat(edit self) {
 // Each beat asks again for what the repair still needs, which also makes up for lost messages.
 fn Server.drive_repair(edit self) -> List<Envelope> {
   edit watch = @watch else return []
-  if not watch.needs_repair() or @replica?.proposal() is not none { return [] }
-
   id = watch.config.id
+  if not watch.needs_repair() and @last_refill != id { return [] }
+  if @replica?.proposal() is not none { return [] }
+
   var mail = watch.config.members.map(member => to_server(member, :freeze(id)))
   if watch.source() is some(source) and watch.replacement() is some(members) {
     mail.push(to_server(source, :send_copy(id, members)))

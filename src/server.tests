@@ -104,9 +104,74 @@ test "a manager freezes, has the log copied, and announces the successor once it
   expect head.handle(:beat).has(to_server(b(4), :announce(second)))
 }
 
-test "a manager that's frozen, or has restarted, drops its suspicion" {
+test "a manager that's frozen, or has restarted, drops its suspicion or its refill" {
   var head = Server(a(1), Layout {})
-  _ = head.handle(:suspicion(b(2)))
+  _ = head.handle(each(Input.suspicion(b(2)), :refill(first.id)))
   _ = head.handle(each(Input.restart, :message(:center, :freeze(config_of(0, 0, [1]).id))))
+  expect not head.is_replacing()
   expect not head.handle(:beat).any(envelope => envelope.message is :freeze(_))
+}
+
+const short = config_of(1, 1, [1, 3])
+
+// The head of A, which has proposed to go on without b2, since there's no spare.
+fn head_with_proposal() -> Server {
+  var head = Server(a(1), Layout { spares: 0 })
+  for _ in 0..5 {
+    _ = head.handle(:beat)
+    for id in short.members { _ = head.hear_from(id, :status(none)) }
+  }
+
+  for id in short.members { _ = head.hear_from(id, :copied(first.id, 1)) }
+  expect head.replica?.proposal() == short
+  head
+}
+
+fn Server.learn_of_commit(edit self) {
+  _ = @hear_from(a(3), :committed(config_of(0, 0, [1]).id, @log().size))
+}
+
+fn Server.freezes_at_beat(edit self) -> List<Envelope> {
+  @handle(:beat).filter(envelope => envelope.message is :freeze(_))
+}
+
+test "a manager is replacing from a suspicion, a frozen member or a refill, until the commit" {
+  var head = Server(a(1), Layout {})
+  _ = head.handle(:beat)
+  expect not head.is_replacing()
+
+  found_frozen = Input.message(:server(b(1)), :status(first.id))
+  _ = head.handle(each(found_frozen, :suspicion(b(2)), :refill(first.id)))
+  expect head.is_replacing()
+
+  for number in 1..=5 { _ = head.hear_from(b(number), :copied(first.id, 1)) }
+  expect head.replica?.proposal() is not none and head.is_replacing()
+
+  head.learn_of_commit()
+  expect not head.is_replacing() and head.freezes_at_beat().is_empty()
+}
+
+test "a refill is a repair with no suspect, which keeps the members and adds a spare" {
+  var head = head_with_proposal()
+  head.learn_of_commit()
+  expect head.handle(:refill(short.id)).is_empty()
+  expect head.freezes_at_beat() == short.members.map(id => to_server(id, :freeze(short.id)))
+
+  full = config_of(1, 2, [1, 3, 2])
+  _ = head.hear_from(b(3), :status(short.id))
+  expect head.handle(:beat).has(to_server(b(3), :send_copy(short.id, full.members)))
+
+  for id in full.members { _ = head.hear_from(id, :copied(short.id, 1)) }
+  expect head.replica?.proposal() == full and head.watch?.suspects() == List<ServerId>()
+}
+
+test "a refill waits until its manager knows that the configuration was committed" {
+  var head = head_with_proposal()
+  _ = head.handle(:restart)
+  _ = head.handle(:refill(short.id))
+  expect head.is_replacing() and head.freezes_at_beat().is_empty()
+
+  head.learn_of_commit()
+  expect head.is_replacing()
+  expect head.freezes_at_beat() == short.members.map(id => to_server(id, :freeze(short.id)))
 }

@@ -244,7 +244,7 @@ fn Tally.count(edit self, server: Server, input: Input) {
       @heard_since_beat = Set<Chain>()
     }
     :suspicion(id) => @suspects.add(id)
-    :message(:center, _) | :restart => {}
+    :message(:center, _) | :refill(_) | :restart => {}
   }
 }
 
