@@ -16,6 +16,8 @@ import ./simulation
 //   at MS suspect SERVER
 //   at MS isolate SERVER for MS
 //   at MS flaky N% for MS
+//   at MS refill CHAIN for MS
+//   at MS refill all for MS
 type Command =
   // play a scenario, and show the repairs or why they're stuck
   | run(scenario: cli.FileOrDash, Run)

@@ -79,6 +79,8 @@ test "bad input exits with 2" with scenarios {
   with_tool(() => {
     expect run_command("run x") == refusal(`"x": no such file or folder`)
     expect run_on("\nat 5 crash z9") == refusal("line 2: this ring has no such server")
+    expect run_on("chains 3\nat 100 refill D for 1000\n")
+      == refusal("line 2: this ring has no such chain")
     expect run_on([255]) == refusal("the scenario isn't UTF-8")
   })
 }

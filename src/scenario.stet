@@ -1,5 +1,5 @@
 // A scenario is a ring's layout and a script of what happens to it. This reads and writes its text.
-import ./protocol { ChainCount, Layout, MemberCount, ServerId, SpareCount }
+import ./protocol { Chain, ChainCount, Layout, MemberCount, ServerId, SpareCount, chain_name }
 
 // Simulated time, in milliseconds. A script's times and lengths go up to a day.
 pub type Millis = Int where 0 <= it <= 86_400_000
@@ -12,6 +12,9 @@ pub type Action =
   | suspect(ServerId)
   | isolate(ServerId, length: Millis)
   | flaky(Percent, length: Millis)
+  | refill(Target, length: Millis)
+
+pub type Target = chain(Chain) | all
 
 pub data Cue { at: Millis, action: Action }
 
@@ -35,7 +38,9 @@ pub table Problem | message: Str {
   bad_percent     | "expected a share from 0% to 100%"
   bad_circuit     | "a circuit is a whole number from 0 to 2^56"
   bad_customer    | "a customer's name can't have control characters"
+  bad_refill      | "expected `refill CHAIN for MS` or `refill all for MS`"
   unknown_server  | "this ring has no such server"
+  unknown_chain   | "this ring has no such chain"
 }
 
 pub fn parse(text: Str) -> Scenario {
@@ -78,6 +83,8 @@ fn parse_action(words: [Str], layout: Layout) -> Action {
     ["suspect", name] => :suspect(parse_server(name, layout))
     ["isolate", name, "for", length] => :isolate(parse_server(name, layout), parse_time(length))
     ["flaky", share, "for", length] => :flaky(parse_percent(share), parse_time(length))
+    ["refill", name, "for", length] => :refill(parse_target(name, layout), parse_time(length))
+    ["refill", ..] => fail Problem.bad_refill
     else => fail Problem.unknown_action
   }
 }
@@ -108,6 +115,15 @@ fn parse_server(name: Str, layout: Layout) -> ServerId {
   ServerId { chain, number: Int(number) - 1 }
 }
 
+fn parse_target(name: Str, layout: Layout) -> Target {
+  if name == "all" { return :all }
+  for chain in 0..layout.chains {
+    if name == chain_name(chain) { return :chain(chain) }
+  }
+
+  fail Problem.unknown_chain
+}
+
 pub fn Scenario.script(self) -> Text {
   var script = "chains {@layout.chains}\nmembers {@layout.members}\nspares {@layout.spares}\n\n"
   for cue in @cues { script.add("at {cue.at} {action_words(cue.action)}\n") }
@@ -122,5 +138,7 @@ fn action_words(action: Action) -> Text {
     :suspect(id) => "suspect {id}"
     :isolate(id, length) => "isolate {id} for {length}"
     :flaky(percent, length) => "flaky {percent}% for {length}"
+    :refill(:chain(chain), length) => "refill {chain_name(chain)} for {length}"
+    :refill(:all, length) => "refill all for {length}"
   }
 }

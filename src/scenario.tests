@@ -11,13 +11,15 @@ const every_action = """
   at 40 suspect a1
   at 50 isolate a2 for 300
   at 60 flaky 25% for 400
+  at 70 refill B for 500
+  at 80 refill all for 0
 
   """
 
 test "every kind of line is read, and written back the same" {
   scenario = parse(every_action)
   expect scenario.layout == Layout { chains: 2, members: 2, spares: 1 }
-  expect scenario.cues.map(cue => cue.at) == [0, 30, 20, 40, 50, 60]
+  expect scenario.cues.map(cue => cue.at) == [0, 30, 20, 40, 50, 60, 70, 80]
   expect scenario.cues.map(cue => cue.action) == [
     :assign(7, "acme"),
     :crash(b(3)),
@@ -25,6 +27,8 @@ test "every kind of line is read, and written back the same" {
     :suspect(a(1)),
     :isolate(a(2), 300),
     :flaky(25, 400),
+    :refill(:chain(1), 500),
+    :refill(:all, 0),
   ]
   expect scenario.script() == every_action
 }
@@ -58,6 +62,20 @@ test problem_in {
   "at 5 crash a6"            => :unknown_server
   "at 5 crash é1"            => :unknown_server
   "at 86400000 crash c5"     => none
+}
+
+test "a refill names `all` or one of this ring's capital letters" {
+  name = each("D", "b", "b1", "AB", "ALL", "All", "@", "É", "1")
+  expect problem_in("at 5 refill {name} for 1") == :unknown_chain
+  expect problem_in("at 5 refill C for 1") is none
+  expect problem_in("chains 26\nat 5 refill Z for 1") is none
+}
+
+test "a refill needs a length, as an outage does" {
+  expect problem_in("at 5 refill B for 86400000") is none
+  expect problem_in("at 5 refill B for {each(-1, 86_400_001)}") == :bad_time
+  expect problem_in("at 5 refill B for ever") == :not_a_number
+  expect problem_in("at 5 refill {each("", "B", "B for", "A B for 1")}") == :bad_refill
 }
 
 expect parse("\n# a comment\nchains") fails BadLine { number: 3, problem: :unknown_line }

@@ -8,6 +8,7 @@ import ./protocol { Address, Config, Layout, ServerId }
 import ./scenario { Action, Percent, Scenario }
 import ./timeline { Event, Step, events_since, glance_at }
 import ./watch { patience }
+import ./windows { Windows }
 
 // All times are in milliseconds.
 const beat_interval = 50
@@ -26,6 +27,7 @@ pub type Simulation {
   pub readonly down: Set<ServerId> = Set(),
   pub readonly timeline: List<Step> = [],
   pub readonly now: Int = 0,
+  pub readonly windows: Windows = Windows(),
   isolated_until: Map<ServerId, Int> = Map(),
   flaky_spells: List<FlakySpell> = [],
   rng: random.Rng,
@@ -148,6 +150,8 @@ fn Simulation.act(edit self, action: Action) {
       @flaky_spells.push(FlakySpell { percent, until: @now + length })
       @busy_until = max(@busy_until, @now + length)
     }
+    // A window isn't trouble, so it doesn't keep the run going.
+    :refill(target, length) => @windows.open(target, @now + length, @carrier.cluster.layout)
   }
 }
 

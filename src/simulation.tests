@@ -320,7 +320,7 @@ fn Shadow.act(edit self, action: Action) -> List<Packet> {
 
       []
     }
-    :crash(_) | :isolate(_, _) | :flaky(_, _) => []
+    :crash(_) | :isolate(_, _) | :flaky(_, _) | :refill(_, _) => []
   }
 }
 
@@ -485,6 +485,10 @@ test "a short flaky spell doesn't end a longer one" {
 test "a run goes on for about two seconds after an outage or a flaky spell ends" {
   run = played(each("at 0 isolate b5 for 9000", "at 0 flaky 0% for 9000"), 1)
   expect 11_000 <= run.now <= 11_100
+}
+
+test "an open window doesn't keep a quiet run going" {
+  expect 3000 <= played("at 1000 refill all for 86400000", 1).now <= 3100
 }
 
 test "a member that missed the commit hears of it from those that have joined" {

@@ -91,6 +91,9 @@ pub fn Event.sentence(self) -> Text {
     :cue(:suspect(id)) => "an alarm blames {id}"
     :cue(:isolate(id, length)) => "{id} is cut off for {length} ms"
     :cue(:flaky(percent, length)) => "the network mishandles {percent}% of messages for {length} ms"
+    :cue(:refill(:chain(chain), length)) =>
+      "chain {chain_name(chain)} may be refilled for {length} ms"
+    :cue(:refill(:all, length)) => "every chain may be refilled for {length} ms"
     :unwatched(id) => "no manager is watching {id}"
     :acknowledged(receipt) =>
       "{receipt.config} acknowledges circuit {receipt.write.circuit} for {receipt.write.customer}"

@@ -261,6 +261,11 @@ test "a flaky spell is told with its share and its length" {
     == "the network mishandles 20% of messages for 900 ms"
 }
 
+test "a window is told with its chains and its length" {
+  expect told_of("refill", "at 0 refill B for 500\nat 9 refill all for 20")
+    == ["chain B may be refilled for 500 ms", "every chain may be refilled for 20 ms"]
+}
+
 test "a member that's blamed again just after its repair is suspected anew" {
   // One of these times comes between the commit and the manager's next input.
   at = each(90..130)

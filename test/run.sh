@@ -42,3 +42,4 @@ fi
 
 expect_exit 0 "$PROGRAM" --help
 expect_text out 'at MS crash SERVER'
+expect_text out 'at MS refill CHAIN for MS'

@@ -1,0 +1,31 @@
+// The maintenance windows, in which a short chain may be refilled.
+import ./protocol { Chain, Layout }
+import ./scenario { Target }
+
+// A window is opened at its start, and the clock never goes back, so only its end is kept.
+pub type Windows { ends: Map<Chain, Int> = Map() }
+
+pub fn Windows.new() -> Windows { Windows {} }
+
+pub fn Windows.open(edit self, target: Target, until: Int, layout: Layout) {
+  for chain in 0..layout.chains {
+    if target != :all and target != :chain(chain) { continue }
+    edit end = @ends.get_or_insert(chain, until)
+    end = max(end, until)
+  }
+}
+
+pub fn Windows.is_open(self, chain: Chain, now: Int) -> Bool {
+  @ends.get(chain) is some(end) and now < end
+}
+
+test "a window covers just its target, stops short of its end, and never shortens another" {
+  var windows = Windows()
+  windows.open(:chain(1), 500, Layout {})
+  expect windows.is_open(1, 499) and not windows.is_open(1, 500)
+  expect not windows.is_open(0, 0) and not windows.is_open(2, 0)
+
+  windows.open(:all, 20, Layout {})
+  expect windows.is_open(0, 19) and windows.is_open(2, 19) and not windows.is_open(2, 20)
+  expect windows.is_open(1, 499)
+}
