@@ -1,4 +1,4 @@
-// Says how each chain stands once a run has gone quiet, and why a broken one isn't repaired.
+// Says how each chain stands, and once a run has gone quiet, why a broken one isn't repaired.
 import ./protocol { Config, ServerId }
 import ./server { Server }
 
@@ -74,6 +74,10 @@ pub fn examine(
     members: chains[chain],
     condition: condition_of(chains[chain], chains[manager_of(chain, chains.size)]),
   })
+}
+
+pub fn is_working(config: Config, servers: Map<ServerId, Server>, down: Set<ServerId>) -> Bool {
+  config.members.all(id => standing_of(servers[id], config, down.has(id)) == :serving)
 }
 
 pub fn manager_of(chain: Int, chains: Int) -> Int {

@@ -83,6 +83,11 @@ pub fn Layout.pool(self, chain: Chain) -> List<ServerId> {
   List.filled_by(@members + @spares, number => ServerId { chain, number })
 }
 
+// The servers of its chain's pool that aren't its members.
+pub fn Layout.spares_of(self, config: Config) -> List<ServerId> {
+  @pool(config.id.chain).filter(id => not config.members.has(id))
+}
+
 pub fn Layout.first_config(self, chain: Chain) -> Config {
   members = List.filled_by(@members, number => ServerId { chain, number })
   Config { id: ConfigId { chain, epoch: 0 }, members, inherited: 1 }

@@ -4,6 +4,7 @@ import ./carrier { Carrier }
 import ./cluster { Ticket }
 import ./commitment { is_latest }
 import ./diagnosis { Finding, Verdict, is_right, is_whole, verdict_on }
+import ./operator { refill_due }
 import ./protocol { Address, Config, Layout, ServerId }
 import ./scenario { Action, Percent, Scenario }
 import ./timeline { Event, Step, events_since, glance_at }
@@ -172,8 +173,17 @@ fn Simulation.beat(edit self, node: Address) {
   @schedule(beat_interval, :beat(node))
   match node {
     :center => @carrier.beat(node)
-    :server(id) => if not @down.has(id) { @observe(id, (edit carrier) => carrier.beat(node)) }
+    :server(id) => if not @down.has(id) {
+      @refill_if_due(id)
+      @observe(id, (edit carrier) => carrier.beat(node))
+    }
   }
+}
+
+fn Simulation.refill_if_due(edit self, id: ServerId) {
+  config = refill_due(self, id) else return
+  @carrier.refill(id, config.id)
+  @record(:refills(id, config))
 }
 
 fn Simulation.arrive(edit self, ticket: Ticket) {
@@ -211,7 +221,7 @@ fn Simulation.record(edit self, take event: Event) {
   @busy_until = max(@busy_until, @now)
 }
 
-fn Simulation.is_isolated(self, node: Address) -> Bool {
+pub fn Simulation.is_isolated(self, node: Address) -> Bool {
   node is :server(id) and @isolated_until.get(id) is some(until) and @now < until
 }
 

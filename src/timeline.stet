@@ -9,6 +9,7 @@ pub type Event =
   | unwatched(ServerId)  // The script cast suspicion on a server that no manager is watching.
   | acknowledged(Receipt)
   | suspects(ServerId, member: ServerId, is_up: Bool)
+  | refills(ServerId, Config)
   | takes_over(ServerId, ConfigId)
   | freezes(ServerId, ConfigId, size: Size)
   | copies(ServerId, ConfigId, size: Size)
@@ -70,7 +71,10 @@ pub fn events_since(before: Glance, server: Server, down: Set<ServerId>) -> List
 
   if after.repairing is some(id) {
     is_new = before.repairing != id
-    if is_new and after.suspects.is_empty() { events.push(:takes_over(server.id, id)) }
+    if is_new and after.suspects.is_empty() and server.last_refill != id {
+      events.push(:takes_over(server.id, id))
+    }
+
     for member in after.suspects {
       if is_new or not before.suspects.has(member) {
         events.push(:suspects(server.id, member, not down.has(member)))
@@ -99,6 +103,7 @@ pub fn Event.sentence(self) -> Text {
       "{receipt.config} acknowledges circuit {receipt.write.circuit} for {receipt.write.customer}"
     :suspects(id, member, true) => "{id} suspects {member}, which is in fact up"
     :suspects(id, member, false) => "{id} suspects {member}"
+    :refills(id, config) => "{id} begins to refill {config}"
     :takes_over(id, config) => "{id} finds {config} frozen, and takes over its repair"
     :freezes(id, config, size) => "{id} freezes {config} at {entries(size)}"
     :copies(id, config, size) => "{id} holds a copy of {config} with {entries(size)}"

@@ -54,6 +54,7 @@ data Belief {
   proposals: List<Config> = [],  // Those that it has made under `config`.
   repairing: ConfigId? = none,
   suspects: Set<ServerId> = Set(),
+  refilling: ConfigId? = none,
 }
 
 // Somebody who learns of a run from its timeline. Each step has to be news, has to be true when
@@ -120,9 +121,17 @@ fn Reader.read(edit self, step: Step, cluster: Cluster) {
       @beliefs[id].repairing = config.id
       @under_repair.add(config.id)
     }
+    :refills(id, config) => {
+      @expect_manager(id, config.id, cluster.layout)
+      expect @configs[config.id] == config and not @configs.has(config.id.successor())
+      expect @beliefs[id].refilling != config.id and @beliefs[id].repairing != config.id
+      @beliefs[id].refilling = config.id
+      @under_repair.add(config.id)
+    }
     :takes_over(id, config) => {
       @expect_manager(id, config, cluster.layout)
       expect @beliefs[id].repairing is none and @frozen.any(((other, _)) => other == config)
+      expect @beliefs[id].refilling != config
       @beliefs[id].repairing = config
       @under_repair.add(config)
     }
@@ -163,6 +172,7 @@ fn Reader.read(edit self, step: Step, cluster: Cluster) {
         config: config_id,
         repairing: belief.repairing,
         suspects: belief.suspects,
+        refilling: belief.refilling,
       }
     }
   }
@@ -172,6 +182,7 @@ fn Reader.read(edit self, step: Step, cluster: Cluster) {
 fn Reader.forget_dropped_repairs(edit self, servers: Map<ServerId, Server>) {
   for id, server in servers {
     edit belief = @beliefs[id]
+    if server.last_refill is none { belief.refilling = none }
     if belief.repairing != server.watch?.config.id {
       belief.repairing = none
       belief.suspects = Set()
@@ -183,8 +194,12 @@ fn Reader.expect_to_know(self, server: Server) {
   belief = @beliefs[server.id]
   expect belief.config == server.replica?.config.id
   expect belief.snapshot == server.snapshot.map(kept => (kept.config.id, kept.log.size))
+  expect belief.refilling == server.last_refill
   if server.watch is some(watch) and watch.needs_repair() {
-    expect belief.repairing == watch.config.id and belief.suspects == Set.of(watch.suspects())
+    // A manager that has frozen a chain to refill it takes nothing over.
+    is_just_refilling = belief.refilling == watch.config.id and watch.suspects().is_empty()
+    expect belief.repairing == if is_just_refilling { none } else { some(watch.config.id) }
+    expect belief.suspects == Set.of(watch.suspects())
   } else {
     expect belief.repairing is none
   }
@@ -259,6 +274,12 @@ test "a proposal that's inherited is committed only once a server has joined" {
 test "a flaky spell is told with its share and its length" {
   expect Event.cue(:flaky(20, 900)).sentence()
     == "the network mishandles 20% of messages for 900 ms"
+}
+
+test "a refill is told once, and isn't taken over by the manager that began it" {
+  expect told_of("B.1", "spares 0\nat 0 isolate b2 for 900\nat 0 refill B for 2000")
+      .filter(sentence => sentence.starts_with("a1"))
+    == ["a1 proposes B.1 [b1 b3]", "a1 begins to refill B.1 [b1 b3]"]
 }
 
 test "a window is told with its chains and its length" {

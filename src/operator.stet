@@ -1,0 +1,38 @@
+// The operator, who sees the true state of the ring and picks the moment for each refill.
+//
+// A refill freezes a chain that works. So the chain before it has to be able to commit the
+// successor, and the chain after it mustn't need a repair meanwhile.
+import ./diagnosis { is_working, manager_of }
+import ./protocol { Config, ServerId }
+import ./simulation { Simulation }
+
+// The configuration that this server should begin to refill, if its beat is next.
+pub fn refill_due(run: Simulation, id: ServerId) -> Config? {
+  layout = run.carrier.cluster.layout
+  chain = layout.next(id.chain)
+  if not run.windows.is_open(chain, run.now) { return none }
+
+  official = run.carrier.cluster.ledger.official
+  before = official[id.chain]
+  config = official[chain]
+  after = official[layout.next(chain)]
+  is_due = id == before.members[0]
+    and config.members.size < layout.members
+    and layout.spares_of(config).any(spare => is_reachable(run, spare))
+    and is_steady(run, config)
+    and is_steady(run, before)
+    and (is_steady(run, after) or after.members.all(member => run.down.has(member)))
+  if is_due { config } else { none }
+}
+
+fn is_reachable(run: Simulation, id: ServerId) -> Bool {
+  not run.down.has(id) and not run.is_isolated(:server(id))
+}
+
+fn is_steady(run: Simulation, config: Config) -> Bool {
+  cluster = run.carrier.cluster
+  manager = cluster.ledger.official[manager_of(config.id.chain, cluster.layout.chains)].members[0]
+  is_working(config, cluster.servers, run.down)
+    and config.members.all(member => is_reachable(run, member))
+    and (run.down.has(manager) or not cluster.servers[manager].is_replacing())
+}
