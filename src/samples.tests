@@ -2,7 +2,7 @@
 import random
 import ./generator
 import ./protocol { Chain, Config, ConfigId, Layout, ServerId, Write }
-import ./scenario { Action, Cue, Scenario }
+import ./scenario { Action, Cue, Scenario, Target }
 
 // These count from 1, as the servers' names do.
 pub fn a(number: Int) -> ServerId { ServerId { chain: 0, number: number - 1 } }
@@ -37,5 +37,41 @@ pub fn rough_scenario(layout: Layout, faults: FewFaults, seed: Int) -> Scenario 
   }
 
   rng.shuffle(edit script.cues)
+  script
+}
+
+pub type RefillLayout = SmallLayout where it.members >= 2
+
+// Leaves every chain short, one after another, and then restarts all that it crashed. Returns the
+// time by which that has played out.
+pub fn shorten_all(edit script: Scenario, edit rng: random.Rng) -> Int {
+  layout = script.layout
+  end = 600 * layout.chains
+  for chain in 0..layout.chains {
+    var members = copy layout.first_config(chain).members[..]
+    rng.shuffle(edit members)
+    survivors = members[..rng.between(1, layout.members - 1)]
+    for id in layout.pool(chain).filter(id => not survivors.has(id)) {
+      script.cues.push(Cue { at: 600 * chain, action: :crash(id) })
+      script.cues.push(Cue { at: end, action: :restart(id) })
+    }
+  }
+
+  end + 100
+}
+
+// A rough scenario on a ring of short chains, with windows that open at about the time of its cues.
+pub fn refill_scenario(layout: RefillLayout, faults: FewFaults, seed: Int) -> Scenario {
+  var script = Scenario { layout }, rng = random.new(seed)
+  start = shorten_all(edit script, edit rng)
+  rough = rough_scenario(layout, faults, seed).cues.map(cue => Cue { ..cue, at: start + cue.at })
+  for _ in 0..rng.between(1, 4) {
+    near = rough[rng.below(rough.size)].at
+    target: Target = if rng.below(2) == 0 { :all } else { :chain(rng.below(layout.chains)) }
+    length = [0, rng.below(100), rng.below(1000), 86_400_000][rng.below(4)]
+    script.cues.push(Cue { at: near - rng.below(200), action: :refill(target, length) })
+  }
+
+  script.cues += rough
   script
 }

@@ -2,7 +2,7 @@ import ./generator
 import ./center { Center, Submission }
 import ./cluster { Packet }
 import ./protocol { Chain, ConfigId, Envelope, Write, to_server }
-import ./samples { FewFaults, SmallLayout, a, b, rough_scenario }
+import ./samples { FewFaults, RefillLayout, SmallLayout, a, b, refill_scenario, rough_scenario }
 import ./scenario { Cue }
 import ./server { Input, Server }
 
@@ -146,6 +146,15 @@ test "stray restarts and heavy loss leave no repair undone" (
   _ = expect_sound_ending(rough_scenario(layout, faults, seed), seed)
 }
 
+test "refills among faults leave no repair undone, and lose no write" (
+  layout: RefillLayout,
+  faults: FewFaults,
+  seed: Int,
+) {
+  set_time_limit(120s)
+  _ = expect_sound_ending(refill_scenario(layout, faults, seed), seed)
+}
+
 // Repairs B, and as that's committed, cuts off some of B's servers and crashes some of the others.
 fn strike_at_commit(layout: Layout, seed: Int, edit rng: random.Rng) -> Scenario {
   var script = Scenario { layout, cues: [Cue { at: 0, action: :suspect(b(1)) }] }
@@ -260,6 +269,9 @@ type Shadow {
   deadlines: Map<Ticket, Deadline> = Map(),
   fates: Fates = Fates {},
   tallies: Map<ServerId, Tally> = Map(),
+  latest: List<Config>,                    // Each chain's latest committed configuration.
+  replacing: Map<ServerId, Size> = Map(),  // The epoch that each manager has set out to replace.
+  refills: List<Step> = [],
 }
 
 data Deadline { sent_at: Int, max_delay: Int, is_alone: Bool }
@@ -299,7 +311,63 @@ fn Shadow.give(edit self, id: ServerId, input: Input) -> List<Packet> {
   tally.count(@servers[id], input)
   mail = @servers[id].handle(input)
   expect Set.of(@servers[id].watch?.suspects() else []) == tally.suspects
+  @note_progress(id, input)
   mail.map(envelope => Packet { from: :server(id), envelope })
+}
+
+// Keeps up with what has been committed, and with whether this server is replacing the next chain.
+fn Shadow.note_progress(edit self, id: ServerId, input: Input) {
+  tally = @tallies[id]
+  if tally.managed is some(config)
+      and (not tally.suspects.is_empty()
+        or (input is :message(_, :status(frozen)) and frozen == config.id)) {
+    @replacing[id] = max(config.id.epoch, @replacing.get(id) else 0)
+  }
+
+  if input is :refill(config) { @replacing[id] = config.epoch }
+
+  replica = @servers[id].replica else return
+  known = replica.neighbor
+  if known.id.epoch > @latest[known.id.chain].id.epoch { @latest[known.id.chain] = known }
+  has_learned = @replacing.get(id) is some(epoch) and known.id.epoch > epoch
+  if has_learned or input is :restart or replica.is_frozen or replica.position > 0 {
+    @replacing.swap_remove(id)
+  }
+}
+
+// The latest configuration of the chain that's this many places further round the ring.
+fn Shadow.beside(self, chain: Int, places: Int) -> Config {
+  @latest[(chain + places).floor_mod(@latest.size)]
+}
+
+fn Shadow.is_steady(self, config: Config) -> Bool {
+  manager = @beside(config.id.chain, -1).members[0]
+  (@is_down(manager) or not @replacing.has(manager)) and config.members.all(id => {
+    @servers[id].replica is some(replica)
+      and replica.config == config
+      and not (replica.is_frozen or @is_down(id) or @is_cut_off(:server(id)))
+  })
+}
+
+fn Shadow.may_refill(self, config: Config) -> Bool {
+  chain = config.id.chain
+  has_window = @script[..@played].any(cue => {
+    cue.action is :refill(target, length)
+      and (target == :all or target == :chain(chain))
+      and @now < cue.at + length
+  })
+
+  has_spare = @servers.keys().any(id => {
+    id.chain == chain and not (config.members.has(id) or @is_down(id) or @is_cut_off(:server(id)))
+  })
+
+  after = @beside(chain, 1)
+  has_window
+    and config.members.size < @center.layout.members
+    and has_spare
+    and @is_steady(config)
+    and @is_steady(@beside(chain, -1))
+    and (@is_steady(after) or after.members.all(id => @is_down(id)))
 }
 
 fn Shadow.act(edit self, action: Action) -> List<Packet> {
@@ -343,7 +411,15 @@ fn Shadow.beat(edit self, node: Address) -> List<Packet> {
   @last_beats[node] = @now
   match node {
     :center => from_center(@center.beat())
-    :server(id) => @give(id, :beat)
+    :server(id) => {
+      next = copy @beside(id.chain, 1)
+      if @latest[id.chain].members[0] == id and @may_refill(next) {
+        @refills.push(Step { at: @now, event: :refills(id, next) })
+        expect @give(id, :refill(next.id)).is_empty()
+      }
+
+      @give(id, :beat)
+    }
   }
 }
 
@@ -402,12 +478,14 @@ fn shadowed(script: Scenario, seed: Int) -> Fates {
     servers: run.carrier.cluster.servers,
     center: run.carrier.center,
     script: script.cues.sorted_by(cue => cue.at),
+    latest: run.carrier.cluster.ledger.official,
   }
 
   end = (shadow.script.last()?.at else 0) + 1000
   while shadow.now < end { shadow.follow_step(edit run) }
 
   expect shadow.played == script.cues.size
+  expect run.timeline.filter(step => step.event is :refills(_, _)) == shadow.refills
   expect run.carrier.cluster.servers == shadow.servers
     and run.carrier.center.circuits == shadow.center.circuits
   expect shadow.last_beats.size == shadow.servers.size + 1
@@ -424,6 +502,27 @@ test "each node gets just the inputs that the script allows, and on time" (
 ) {
   set_time_limit(120s)
   _ = shadowed(rough_scenario(layout, faults, seed), seed)
+}
+
+test "a refill begins exactly when the four conditions hold, and adds no other message" (
+  layout: RefillLayout,
+  faults: FewFaults,
+  seed: Int,
+) {
+  set_time_limit(120s)
+  _ = shadowed(refill_scenario(layout, faults, seed), seed)
+}
+
+test "a manager that missed a commit is replacing until it learns of it or restarts" {
+  // A's tail commits B.1 at 410 ms, and tells its members. a1 beats at 485 and 535 ms.
+  trouble = "spares 0\nat 100 crash b2\nat 400 restart b2\nat 0 refill B for 2000\n"
+  (outage, begins) =
+    each(("at 411 isolate a1 for 59", 535), ("at 411 crash a1\nat 470 restart a1", 485))
+  _ = shadowed(scenario.parse(trouble + outage), 1)
+
+  run = played(trouble + outage, 1)
+  expect run.timeline.filter(step => step.event is :refills(_, _)).map(step => step.at) == [begins]
+  expect run.repairs() == ["B.1 [b1 b3]", "B.2 [b1 b3 b2]"]
 }
 
 test "each fault does what README.md says" {

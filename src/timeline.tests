@@ -1,6 +1,8 @@
 import ./cluster { Cluster }
 import ./protocol { Layout }
-import ./samples { FewFaults, SmallLayout, a, b, config_of, rough_scenario }
+import ./samples {
+  FewFaults, RefillLayout, SmallLayout, a, b, config_of, refill_scenario, rough_scenario,
+}
 import ./scenario { Cue, Scenario }
 import ./server { Input }
 import ./simulation { Simulation }
@@ -242,6 +244,15 @@ test "the timeline tells each step of each repair, truly, once and in order" (
 ) {
   set_time_limit(120s)
   _ = read_along(rough_scenario(layout, faults, seed), seed)
+}
+
+test "the timeline tells each step of each refill too" (
+  layout: RefillLayout,
+  faults: FewFaults,
+  seed: Int,
+) {
+  set_time_limit(120s)
+  _ = read_along(refill_scenario(layout, faults, seed), seed)
 }
 
 // The steps of a run whose sentences have these words.
