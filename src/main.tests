@@ -13,6 +13,14 @@ const pool_cut_off_report: [u8] = embed "../test/expected/pool-cut-off.out"
 const short_chain_report: [u8] = embed "../test/expected/short-chain.out"
 const seed_2_report: [u8] = embed "../test/expected/run-seed-2.out"
 const seed_2_script: [u8] = embed "../test/expected/generate-seed-2.out"
+const refill: [u8] = embed "../scenarios/refill.txt"
+const refill_report: [u8] = embed "../test/expected/refill.out"
+const refill_ring_of_two_report: [u8] = embed "../test/expected/refill-ring-of-two.out"
+const refill_no_spare_report: [u8] = embed "../test/expected/refill-no-spare.out"
+const refill_closed_report: [u8] = embed "../test/expected/refill-closed.out"
+const refill_taken_over_report: [u8] = embed "../test/expected/refill-taken-over.out"
+const refill_after_lost_chain_report: [u8] = embed "../test/expected/refill-after-lost-chain.out"
+const refill_after_repair_report: [u8] = embed "../test/expected/refill-after-repair.out"
 
 fn with_tool(scene: fn()) { scenarios.run(main, autostart: false, scene) }
 
@@ -68,6 +76,104 @@ test "a chain that works with too few members says so, and is still healthy" wit
 
     alone = run_on("spares 0\nat 100 crash b2\nat 100 crash b3\n")
     expect alone.stdout.contains("\n  B.1 [b1] works, with only 1 of its 3 members\n")
+  })
+}
+
+test "a window refills a short chain, and a write that it held up goes through" with scenarios {
+  with_tool(() => {
+    expect run_on(refill, "--writes") == CommandResult { stdout: refill_report.utf8_lossy() }
+  })
+}
+
+test "two short chains that manage each other are refilled in turn" with scenarios {
+  script = """
+    chains 2
+    members 2
+    spares 0
+    at 100 crash a2
+    at 1000 crash b2
+    at 2000 restart a2
+    at 2000 restart b2
+    at 3000 refill all for 1000
+    """
+  with_tool(() => {
+    expect run_on(script) == CommandResult { stdout: refill_ring_of_two_report.utf8_lossy() }
+  })
+}
+
+test "a chain is refilled as far as its spares allow" with scenarios {
+  script = """
+    spares 0
+    at 0 refill B for 86400000
+    at 10 refill all for 20
+    at 100 crash b2
+    at 100 crash b3
+    at 1000 restart b3
+    at 1000 isolate b3 for 500
+    """
+  with_tool(() => {
+    expect run_on(script) == CommandResult { stdout: refill_no_spare_report.utf8_lossy() }
+  })
+}
+
+test "a window that closes just before a beat refills nothing, and says so" with scenarios {
+  script = """
+    members 2
+    spares 0
+    at 100 crash b2
+    at 1000 crash c2
+    at 1500 refill B for 535
+    at 2000 restart b2
+    at 2000 restart c2
+    """
+  with_tool(() => {
+    expect run_on(script) == CommandResult { stdout: refill_closed_report.utf8_lossy() }
+  })
+}
+
+test "a new manager finishes a refill" with scenarios {
+  script = """
+    members 2
+    spares 0
+    at 100 crash b2
+    at 1000 restart b2
+    at 2000 refill B for 1000
+    at 2060 crash a1
+    """
+  with_tool(() => {
+    expect run_on(script) == CommandResult { stdout: refill_taken_over_report.utf8_lossy() }
+  })
+}
+
+test "a lost chain blocks the next one's refill, but not the one before it" with scenarios {
+  script = """
+    members 2
+    spares 0
+    at 100 crash b2
+    at 1000 crash c2
+    at 2000 restart b2
+    at 2000 restart c2
+    at 2500 crash a1
+    at 2500 crash a2
+    at 3000 refill all for 1000
+    """
+  with_tool(() => {
+    expect run_on(script)
+      == CommandResult { exit_code: 1, stdout: refill_after_lost_chain_report.utf8_lossy() }
+  })
+}
+
+test "a refill waits for the next chain's repair" with scenarios {
+  script = """
+    members 2
+    spares 0
+    at 100 crash b2
+    at 1000 restart b2
+    at 2000 crash c2
+    at 2000 refill B for 1000
+    """
+  with_tool(() => {
+    expect run_on(script) == CommandResult { stdout: refill_after_repair_report.utf8_lossy() }
   })
 }
 

@@ -1,13 +1,13 @@
 // The text that a run prints.
 import ./diagnosis { Finding, Standing, Verdict, manager_of }
-import ./protocol { Config, Layout, chain_name, server_names }
+import ./protocol { Config, chain_name, server_names }
 import ./simulation { Simulation }
 
 pub fn report(run: Simulation, shows_writes: Bool) -> Text {
   findings = run.findings()
   var text = section("Timeline", timeline_lines(run, shows_writes))
   text += section("Repair order", repair_lines(run))
-  text += section("Chains", findings.flat_map(finding => chain_lines(run, finding)))
+  text += section("Chains", findings.flat_map(finding => chain_lines(run, finding, findings)))
   if shows_writes {
     text += section("Circuits, as acknowledged", circuit_lines(run))
   }
@@ -30,23 +30,29 @@ fn timeline_lines(run: Simulation, shows_writes: Bool) -> List<Text> {
   steps.map(step => "{"{step.at}".pad_start(width)} ms  {step.event.sentence()}")
 }
 
-// The ledger is proved to hold the repairs, so the timeline is asked only for their times.
+// The ledger is proved to hold the repairs, so the timeline is asked only for their times and
+// for which were refills.
 fn repair_lines(run: Simulation) -> List<Text> {
   times = run.timeline.filter_map(step => if step.event is :commits(_, _) { step.at } else { none })
+  refilled = Set.of(run.timeline.filter_map(step => {
+    if step.event is :refills(_, config) { config.id } else { none }
+  }))
+
   var lines = List<Text>()
   for index, repair in run.carrier.cluster.ledger.repairs {
     change = "{chain_name(repair.by.chain)} replaced {repair.replaced} with {repair.successor}"
-    lines.push("{index + 1}. at {times[index]} ms, {change}")
+    purpose = if refilled.has(repair.replaced.id) { ", to refill it" } else { "" }
+    lines.push("{index + 1}. at {times[index]} ms, {change}{purpose}")
   }
 
   lines
 }
 
-fn chain_lines(run: Simulation, finding: Finding) -> List<Text> {
+fn chain_lines(run: Simulation, finding: Finding, findings: [Finding]) -> List<Text> {
   chain = finding.config.id.chain
   manager = chain_name(manager_of(chain, run.carrier.cluster.layout.chains))
   obstacle = match finding.condition {
-    :working => return [working_line(finding.config, run.carrier.cluster.layout)]
+    :working => return working_lines(run, finding.config, findings)
     :waiting => "only chain {manager} can authorize its repair, and {manager} is broken too"
     :lost => "no member is up, so there's no log to copy"
     :repairable => panic("the run ended before a repair that could be made")
@@ -67,9 +73,25 @@ fn chain_lines(run: Simulation, finding: Finding) -> List<Text> {
   lines
 }
 
-fn working_line(config: Config, layout: Layout) -> Text {
-  if config.members.size >= layout.members { return "{config} works" }
-  "{config} works, with only {config.members.size} of its {layout.members} members"
+fn working_lines(run: Simulation, config: Config, findings: [Finding]) -> List<Text> {
+  wanted = run.carrier.cluster.layout.members
+  if config.members.size >= wanted { return ["{config} works"] }
+
+  warning = "{config} works, with only {config.members.size} of its {wanted} members"
+  reason = why_not_refilled(run, config, findings) else return [warning]
+  [warning, "    not refilled: {reason}"]
+}
+
+// Returns none if no refill was asked for, or none of the reasons is true.
+fn why_not_refilled(run: Simulation, config: Config, findings: [Finding]) -> Text? {
+  chain = config.id.chain
+  if not run.windows.has_opened(chain) { return none }
+
+  layout = run.carrier.cluster.layout
+  manager = manager_of(chain, layout.chains)
+  if layout.spares_of(config).all(id => run.down.has(id)) { return "no spare is up" }
+  if findings[manager].condition != :working { return "chain {chain_name(manager)} is broken" }
+  if run.windows.is_open(chain, run.now) { none } else { "its window has closed" }
 }
 
 fn circuit_lines(run: Simulation) -> List<Text> {

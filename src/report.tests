@@ -1,7 +1,7 @@
 // The proofs stop at the values that the report is given, so this works out its summary afresh,
 // from the script, the timeline and the servers.
 import ./protocol { Config, Layout, ServerId }
-import ./samples { FewFaults, SmallLayout, rough_scenario }
+import ./samples { FewFaults, RefillLayout, SmallLayout, refill_scenario, rough_scenario }
 import ./scenario { Scenario }
 
 const letters = ["A", "B", "C", "D"]
@@ -41,11 +41,33 @@ fn unacknowledged(run: Simulation, chain: Int) -> Int {
   })
 }
 
-fn expected_chain(run: Simulation, config: Config) -> List<Text> {
+// All the true reasons why a short chain wasn't refilled, if any line asked for that.
+fn excuses(run: Simulation, config: Config, latest: [Config]) -> List<Text> {
+  chain = config.id.chain
+  window_ends = run.timeline.filter_map(step => match step.event {
+    :cue(:refill(target, length)) if target == :all or target == :chain(chain) => step.at + length
+    else => none
+  })
+
+  var reasons = List<Text>()
+  if window_ends.is_empty() { return reasons }
+
+  up = run.carrier.cluster.servers.keys().filter(id => id.chain == chain and not run.down.has(id))
+  if up.size == config.members.size { reasons.push("no spare is up") }
+
+  before = latest[(chain + latest.size - 1) % latest.size]
+  if not works(run, before) { reasons.push("chain {letters[before.id.chain]} is broken") }
+  if window_ends.all(end => end <= run.now) { reasons.push("its window has closed") }
+  reasons
+}
+
+fn expected_chain(run: Simulation, config: Config, latest: [Config]) -> List<Text> {
   if works(run, config) {
     (size, full_size) = (config.members.size, run.carrier.cluster.layout.members)
     if size == full_size { return ["{config} works"] }
-    return ["{config} works, with only {size} of its {full_size} members"]
+    var short: List<Text> = ["{config} works, with only {size} of its {full_size} members"]
+    if excuses(run, config, latest) is [reason, ..] { short.push("not refilled: {reason}") }
+    return short
   }
 
   manager = manager_letter(config, run.carrier.cluster.layout)
@@ -85,7 +107,12 @@ fn expect_true_report(script: Scenario, seed: Int) -> Text {
   for step in run.timeline {
     if step.event is :commits(_, config) {
       change = "{manager_letter(config, layout)} replaced {latest[config.id.chain]} with {config}"
-      repairs.push("{repairs.size + 1}. at {step.at} ms, {change}")
+      was_refill = run.timeline.any(other => {
+        other.event is :refills(_, begun) and begun == latest[config.id.chain]
+      })
+
+      purpose = if was_refill { ", to refill it" } else { "" }
+      repairs.push("{repairs.size + 1}. at {step.at} ms, {change}{purpose}")
       latest[config.id.chain] = config
     } else if step.event is :acknowledged(receipt) {
       write = receipt.write
@@ -99,7 +126,8 @@ fn expect_true_report(script: Scenario, seed: Int) -> Text {
   expect lines_under("Timeline", text)
     == run.timeline.map(step => "{step.at} ms  {step.event.sentence()}")
   expect lines_under("Repair order", text) == repairs
-  expect lines_under("Chains", text) == latest.flat_map(config => expected_chain(run, config))
+  expect lines_under("Chains", text)
+    == latest.flat_map(config => expected_chain(run, config, latest))
   expect lines_under("Circuits, as acknowledged", text)
     == circuits.keys().sorted().map(circuit => copy circuits[circuit])
 
@@ -119,6 +147,52 @@ fn expect_true_report(script: Scenario, seed: Int) -> Text {
 test "the report says what happened" (layout: SmallLayout, faults: FewFaults, seed: Int) {
   set_time_limit(120s)
   _ = expect_true_report(rough_scenario(layout, faults, seed), seed)
+}
+
+test "the report says which repairs were refills, and why a chain wasn't refilled" (
+  layout: RefillLayout,
+  faults: FewFaults,
+  seed: Int,
+) {
+  set_time_limit(120s)
+  _ = expect_true_report(refill_scenario(layout, faults, seed), seed)
+}
+
+const short_b = "members 2\nspares 0\nat 100 crash b2\n"
+
+test "a chain that wasn't refilled gets just the first reason that's true" {
+  broken_a = "at 1000 crash a1\nat 1000 crash a2\n"
+  (trouble, reason) = each(
+    (broken_a, "no spare is up"),
+    (broken_a + "at 1000 restart b2\n", "chain A is broken"),
+    ("at 1000 restart b2\n", "its window has closed"),
+  )
+  text = expect_true_report(scenario.parse("{short_b}{trouble}at 2000 refill B for 0"), 1)
+  expect text.count("not refilled") == 1
+    and text.contains("2 members\n      not refilled: {reason}\n")
+}
+
+test "a refill that was forgotten still marks the repair that replaces its configuration" {
+  // The refill's first freeze is lost, and a1 restarts before it can send another.
+  forgotten = "at 2035 refill B for 1\nat 2036 isolate b1 for 20\nat 2040 restart a1\n"
+  script = "{short_b}at 1000 restart b2\n{forgotten}"
+  expect expect_true_report(scenario.parse(script), 1).contains("its window has closed")
+  expect expect_true_report(scenario.parse(script + "at 3000 suspect b1"), 1)
+    .contains("with B.2 [b2 b1], to refill it")
+}
+
+test "a short chain gets no reason if none of the three is true" {
+  // A's tail commits B.1, and tells B but not a1. D is lost, so A is never repaired.
+  layout = "chains 4\nmembers 2\nspares 0\n"
+  short_c = "at 0 crash c2\nat 900 restart c2\nat 900 crash d1\nat 900 crash d2\n"
+  script = "{layout}{short_c}at 1000 suspect b2\nat 2000 refill C for 86400000\n"
+  timeline = simulation.play(scenario.parse(script), 1).timeline
+  commit = timeline.first_where(step => step.event is :commits(_, config) and config.id.chain == 1)
+  at = commit?.at else panic("B is repaired")
+
+  missed = "at {at} isolate a1 for 100\nat {at + 90} crash a2"
+  text = expect_true_report(scenario.parse(script + missed), 1)
+  expect text.contains("  B.1 [b1 b2] works\n  C.1 [c1] works, with only 1 of its 2 members\n  D.0")
 }
 
 test "a member is listed as never told if its manager died on committing" {

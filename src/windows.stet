@@ -15,6 +15,9 @@ pub fn Windows.open(edit self, target: Target, until: Int, layout: Layout) {
   }
 }
 
+// The chain has had a window, however short.
+pub fn Windows.has_opened(self, chain: Chain) -> Bool { @ends.has(chain) }
+
 pub fn Windows.is_open(self, chain: Chain, now: Int) -> Bool {
   @ends.get(chain) is some(end) and now < end
 }
@@ -24,6 +27,7 @@ test "a window covers just its target, stops short of its end, and never shorten
   windows.open(:chain(1), 500, Layout {})
   expect windows.is_open(1, 499) and not windows.is_open(1, 500)
   expect not windows.is_open(0, 0) and not windows.is_open(2, 0)
+  expect windows.has_opened(1) and not windows.has_opened(0)
 
   windows.open(:all, 20, Layout {})
   expect windows.is_open(0, 19) and windows.is_open(2, 19) and not windows.is_open(2, 20)
