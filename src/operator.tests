@@ -1,4 +1,7 @@
-import ./scenario
+import random
+import ./protocol { Layout }
+import ./samples { FewFaults, RefillLayout, refill_scenario, shorten_all }
+import ./scenario { Cue, Scenario }
 import ./simulation
 
 // With seed 1, this leaves B.1 [b1 b3] and an idle b2. a1 beats at 2035, 2085 and so on.
@@ -52,4 +55,112 @@ test "a chain that's still short, or is short again, is refilled again" {
   window = "at 0 refill B for 9000\n"
   expect final_b(short_b + window + "at 100 crash b3\nat 2000 restart b3") == "B.3 [b1 b2 b3]"
   expect final_b(short_b + window + "at 2000 crash b1\nat 3000 restart b1") == "B.4 [b3 b2 b1]"
+}
+
+// The rest ask what refills do to a ring, and know nothing of the conditions for one.
+
+const day = 86_400_000
+
+fn sizes(run: Simulation) -> List<Size> {
+  run.carrier.cluster.ledger.official.map(config => config.members.size)
+}
+
+// Plays a healthy ring again with windows that open once it's quiet, and returns the chains' sizes.
+fn sizes_after_refills(script: Scenario, windows: [Cue], seed: Int) -> List<Size> {
+  quiet = simulation.play(script, seed)
+  cues = script.cues + windows.map(cue => Cue { ..cue, at: quiet.now + cue.at })
+  run = simulation.play(Scenario { ..script, cues }, seed)
+  expect run.verdict() == :healthy
+  expect run.carrier.center.acknowledged == run.carrier.center.requested
+
+  // Each refill keeps the members that the chain had, and adds to them.
+  for repair in run.carrier.cluster.ledger.repairs[quiet.carrier.cluster.ledger.repairs.size..] {
+    expect repair.successor.members.size > repair.replaced.members.size
+    expect repair.replaced.members.all(id => repair.successor.members.has(id))
+  }
+
+  sizes(run)
+}
+
+test "refills alone leave no chain stuck or shorter, even if all are short" (
+  layout: RefillLayout,
+  seed: Int,
+) {
+  set_time_limit(120s)
+  var script = Scenario { layout }, rng = random.new(seed)
+  _ = shorten_all(edit script, edit rng)
+  expect sizes(simulation.play(script, seed)).all(size => size < layout.members)
+
+  // Brief windows close in the middle of refills, and writes arrive while chains are frozen.
+  var windows = List<Cue>()
+  for circuit in 0..8 {
+    windows.push(Cue { at: rng.below(1000), action: :refill(:all, rng.below(100)) })
+    windows.push(Cue { at: rng.below(1000), action: :assign(circuit, "acme") })
+  }
+
+  _ = sizes_after_refills(script, windows, seed)
+  expect sizes_after_refills(script, [Cue { at: 0, action: :refill(:all, day) }], seed)
+    .all(size => size == layout.members)
+}
+
+// The most members that each chain could have.
+fn fullest(run: Simulation, layout: Layout) -> List<Size> {
+  List.filled_by(layout.chains, chain => {
+    min(layout.members, layout.pool(chain).count(id => not run.down.has(id)))
+  })
+}
+
+test "once faults have played out, a long window fills just the chains that it covers" (
+  layout: RefillLayout,
+  faults: FewFaults,
+  seed: Int,
+) {
+  set_time_limit(120s)
+  var script = refill_scenario(layout, faults, seed)
+  script.cues.retain(cue => cue.action is not :refill(_, _))
+  quiet = simulation.play(script, seed)
+  if quiet.verdict() != :healthy { return }
+
+  full = fullest(quiet, layout)
+  expect sizes_after_refills(script, [Cue { at: 0, action: :refill(:all, day) }], seed) == full
+
+  var just_b = sizes(quiet)
+  just_b[1] = full[1]
+  expect sizes_after_refills(script, [Cue { at: 0, action: :refill(:chain(1), day) }], seed)
+    == just_b
+}
+
+test "a ring that ends healthy with its windows open is as full as it can be" (
+  layout: RefillLayout,
+  faults: FewFaults,
+  seed: Int,
+) {
+  set_time_limit(120s)
+  var script = refill_scenario(layout, faults, seed)
+  script.cues.push(Cue { at: 0, action: :refill(:all, day) })
+  run = simulation.play(script, seed)
+  if run.verdict() == :healthy { expect sizes(run) == fullest(run, layout) }
+}
+
+test "one outage leaves no chain stuck or short, if a window is open throughout" (
+  layout: RefillLayout,
+  seed: Int,
+) {
+  set_time_limit(120s)
+  var rng = random.new(seed)
+  for id in layout.pool(rng.below(layout.chains)) {
+    for length in [rng.between(150, 600), rng.below(3000)] {
+      cues: List<Cue> = [
+        Cue { at: 0, action: :refill(:all, day) },
+        Cue { at: rng.below(150), action: :isolate(id, length) },
+      ]
+      run = simulation.play(Scenario { layout, cues }, seed)
+      expect run.verdict() == :healthy and sizes(run).all(size => size == layout.members)
+    }
+  }
+}
+
+test "a crash during a refill can stop a ring of two" {
+  run = played("chains 2\n{short_b}at 2000 refill B for 100\nat 2060 crash a2")
+  expect run.verdict() == :stopped
 }
