@@ -148,7 +148,8 @@ pub spec fn may_step(before: Server, after: Server, input: Input) -> Bool {
     }
 }
 
-// The replica's own state bears the message out. A request or a status promises nothing.
+// The replica's own state bears the message out. A request or a status promises nothing, but only a
+// manager may ask for a freeze.
 pub spec fn vouches(replica: Replica, message: Message) -> Bool {
   match message {
     :forward(batch) => batch.config == replica.config.id
@@ -162,8 +163,8 @@ pub spec fn vouches(replica: Replica, message: Message) -> Bool {
     :announce(config) => config == replica.config or config == replica.neighbor
     :snapshot(snapshot, _) =>
       replica.is_frozen and snapshot.config == replica.config and snapshot.log == replica.log
-    :copied(_, _) | :write(_) => false
-    :status(_) | :freeze(_) | :send_copy(_, _) => true
+    :copied(_, _) | :write(_) | :freeze(_) => false
+    :status(_) | :send_copy(_, _) => true
   }
 }
 

@@ -77,6 +77,8 @@ pub fn examine(
 }
 
 pub fn is_working(config: Config, servers: Map<ServerId, Server>, down: Set<ServerId>) -> Bool {
+  claim result == is_whole(config, servers, down)
+
   config.members.all(id => standing_of(servers[id], config, down.has(id)) == :serving)
 }
 

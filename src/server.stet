@@ -55,6 +55,12 @@ pub fn Server.handle(edit self, input: Input) -> List<Envelope> {
     }
   }
 
+  // It refills only what it's told to, and freezes nothing unless it counts as replacing.
+  claim if @last_refill is some(id) { input == :refill(id) or old @last_refill == id }
+  claim every envelope in result {
+    if envelope.message is :freeze(_) { @is_replacing() }
+  }
+
   claim @is_neighbor_silent == match input {
     :beat => true
     :message(:server(id), _) if id.chain == @layout.next(@id.chain) => false
@@ -111,6 +117,7 @@ pub fn Server.is_replacing(self) -> Bool {
 fn Server.receive(edit self, from: Address, message: Message) -> List<Envelope> {
   claim may_step(old self, self, :message(from, message))
   claim may_send(self, :message(from, message), result)
+  claim every envelope in result { envelope.message is not :freeze(_) }
 
   match message {
     :write(write) => if edit @replica is some(replica) { replica.submit(write) } else { [] }

@@ -4,6 +4,7 @@ import ./carrier { Carrier }
 import ./cluster { Ticket }
 import ./commitment { is_latest }
 import ./diagnosis { Finding, Verdict, is_right, is_whole, verdict_on }
+import ./maintenance { latest, may_refill }
 import ./operator { refill_due }
 import ./protocol { Address, Config, Layout, ServerId }
 import ./scenario { Action, Percent, Scenario }
@@ -29,7 +30,7 @@ pub type Simulation {
   pub readonly timeline: List<Step> = [],
   pub readonly now: Int = 0,
   pub readonly windows: Windows = Windows(),
-  isolated_until: Map<ServerId, Int> = Map(),
+  pub readonly isolated_until: Map<ServerId, Int> = Map(),
   flaky_spells: List<FlakySpell> = [],
   rng: random.Rng,
   agenda: Heap<Pending> = Heap(),
@@ -41,6 +42,8 @@ pub type Simulation {
 
 // Runs until the script is over and nothing more is going to change.
 pub fn play(scenario: Scenario, seed: Int) -> Simulation {
+  claim never uses Carrier.refill except [Simulation.refill_if_due]
+
   var simulation = Simulation(scenario, seed)
   simulation.run_until_quiet(quiet_time(scenario.layout))
   simulation
@@ -181,6 +184,11 @@ fn Simulation.beat(edit self, node: Address) {
 }
 
 fn Simulation.refill_if_due(edit self, id: ServerId) {
+  claim Carrier.refill.calls.size == if may_refill(old self, id) { 1 } else { 0 }
+  claim before Carrier.refill(_, manager, config_id) {
+    manager == id and config_id == latest(old self, id.chain + 1).id
+  }
+
   config = refill_due(self, id) else return
   @carrier.refill(id, config.id)
   @record(:refills(id, config))

@@ -70,6 +70,13 @@ pub fn Watch.source(self) -> ServerId? {
 // Keeps the trusted members in their order, and fills up with spares and then with suspects that
 // have answered after all. Returns none if no server is answering.
 pub fn Watch.replacement(self) -> Members? {
+  // If it suspects no member and they all answer, as in a refill, they all stay.
+  claim if @config.members.size <= @wanted_members and every id in @config.members {
+    @peers.get(id.number) is some(peer) and not peer.is_suspect and peer.missed_beats <= patience
+  } {
+    result is some(members) and @config.members.is_prefix_of(members)
+  }
+
   trusted = @config.members.filter(id => not @peers[id.number].is_suspect)
   spares = @peers.map(peer => peer.id).filter(id => not @config.members.has(id))
   answering = (trusted + spares + @suspects()).filter(id => @peers[id.number].is_answering())

@@ -7,8 +7,23 @@ pub type Windows { ends: Map<Chain, Int> = Map() }
 
 pub fn Windows.new() -> Windows { Windows {} }
 
+// Those of the first `count` chains that the target names are now open before `until`. Nothing else
+// has changed, so no window is shorter.
+spec fn extends(was: Windows, now: Windows, target: Target, until: Int, count: Int) -> Bool {
+  every chain: Chain {
+    is_named = chain < count and (target == :all or target == :chain(chain))
+    every time: Int {
+      now.is_open(chain, time) == (was.is_open(chain, time) or (is_named and time < until))
+    }
+  }
+}
+
 pub fn Windows.open(edit self, target: Target, until: Int, layout: Layout) {
+  claim extends(old self, self, target, until, layout.chains)
+
   for chain in 0..layout.chains {
+    invariant extends(old self, self, target, until, chain)
+
     if target != :all and target != :chain(chain) { continue }
     edit end = @ends.get_or_insert(chain, until)
     end = max(end, until)

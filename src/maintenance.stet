@@ -1,0 +1,43 @@
+// When a refill may begin, by rule 11 of NOTES.md. These are definitions for claims, which the
+// operator is proved to keep to. None of it runs.
+import ./diagnosis { is_whole }
+import ./protocol { Config, ServerId }
+import ./simulation { Simulation }
+
+// The latest configuration of a chain, counting on round the ring in either direction.
+pub spec fn latest(run: Simulation, chain: Int) -> Config {
+  run.carrier.cluster.ledger.official[chain.floor_mod(run.carrier.cluster.layout.chains)]
+}
+
+spec fn is_cut_off(run: Simulation, id: ServerId) -> Bool {
+  run.isolated_until.get(id) is some(until) and run.now < until
+}
+
+pub spec fn counts_as_steady(run: Simulation, chain: Int) -> Bool {
+  servers = run.carrier.cluster.servers
+  manager = latest(run, chain - 1).members[0]
+  is_whole(latest(run, chain), servers, run.down)
+    and (every id in latest(run, chain).members { not is_cut_off(run, id) })
+    and (run.down.has(manager)
+      or (servers.get(manager) is some(server) and not server.is_replacing()))
+}
+
+pub spec fn has_ready_spare(run: Simulation, config: Config) -> Bool {
+  any id in run.carrier.cluster.layout.pool(config.id.chain) {
+    not config.members.has(id) and not run.down.has(id) and not is_cut_off(run, id)
+  }
+}
+
+// This server is the next chain's manager, and the four conditions hold of that chain.
+pub spec fn may_refill(run: Simulation, id: ServerId) -> Bool {
+  chain = id.chain + 1
+  config = latest(run, chain)
+  id == latest(run, chain - 1).members[0]
+    and run.windows.is_open(config.id.chain, run.now)
+    and config.members.size < run.carrier.cluster.layout.members
+    and has_ready_spare(run, config)
+    and counts_as_steady(run, chain)
+    and counts_as_steady(run, chain - 1)
+    and (counts_as_steady(run, chain + 1)
+      or every member in latest(run, chain + 1).members { run.down.has(member) })
+}
