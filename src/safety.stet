@@ -116,6 +116,7 @@ pub proof fn rules_follow(history: History, servers: Map<ServerId, Server>, sent
       if is_official(history, a) and is_official(history, b) and a.id == b.id { a == b }
     }
   } by {
+    // The chain before it has committed both, and its log names each epoch once.
     one_config_per_epoch(history, a, b)
   }
 
@@ -150,7 +151,6 @@ pub proof fn step_keeps_history(
   later = recorded(history, before[id], after[id])
   step_is_sound(history, before[id], after[id], input)
   prove every message in sent { is_true(later, message) } by { stays_true(history, later, message) }
-  prove is_true_input(later, input)
   prove every envelope in mail { is_true(later, envelope.message) } by {
     said_is_true(later, after[id], input, envelope.message)
   }
