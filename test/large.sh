@@ -15,6 +15,19 @@ END
 grep -q 'B replaced C.0' out
 grep -qx 'Writes acknowledged: 1 of 1' out
 
+# Every chain of the largest ring is short at once. With a pool of 198, that takes 100 crashes each.
+awk 'BEGIN {
+  print "chains 26\nmembers 99\nspares 99"
+  for (c = 0; c < 26; c++) for (n = 99; n <= 198; n++) {
+    printf "at %d crash %c%d\n", 1500 * (c % 2), 97 + c, n
+    printf "at 3000 restart %c%d\n", 97 + c, n
+  }
+  print "at 3000 refill all for 86400000"
+}' > short
+"$PROGRAM" run short > out
+[ "$(grep -c 'to refill it$' out)" = 26 ]
+[ "$(grep -c '] works$' out)" = 26 ]
+
 awk 'BEGIN {
   for (n = 0; n < 30000; n++) print "at", int(n / 10), "assign", n, "customer" n
   print "at 1000 crash b2"

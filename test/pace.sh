@@ -55,4 +55,11 @@ expect_pace "repairs" 8000 '
   print "chains 2\nmembers 1\nspares 0"
   for (i = 0; i < n; i++) print "at", 200 * i, "suspect b1"'
 
+expect_pace "windows and refills" 400 '
+  print "chains 2\nmembers 2\nspares 0"
+  for (i = 0; i < n; i++) {
+    print "at", 800 * i, "isolate b" (2 - i % 2), "for 500"
+    print "at", 800 * i, "refill all for 86400000"
+  }'
+
 exit $status
