@@ -77,12 +77,7 @@
   holds up those behind it.
 - A run goes on past its script until nothing has changed for about two seconds (four with the longest
   chains). The verdict is on that final state, so it leaves out a stall that a restart cured.
-- A window includes its start but not its end. One never shortens another, and an open one doesn't keep
-  a quiet run going.
-- A refill goes on after its window closes, and a new manager takes it over as it would any repair. A
-  chain that's still short, or becomes short again, can be refilled again.
 - A manager that restarts or is frozen forgets a refill, as it does a suspicion.
 - The repair order says "to refill it" of any configuration whose refill had begun, even if that was
   forgotten and a fault replaced it later.
-- A working chain that ends short, and that any `refill` line covered, even for 0 ms, gets the first
-  true reason of these: no spare is up, the chain before it is broken, its window has closed.
+- A window of 0 ms refills nothing, but still gets a short chain its `not refilled` line.
