@@ -13,7 +13,7 @@ spec fn is_cut_off(run: Simulation, id: ServerId) -> Bool {
   run.isolated_until.get(id) is some(until) and run.now < until
 }
 
-pub spec fn counts_as_steady(run: Simulation, chain: Int) -> Bool {
+spec fn is_steady(run: Simulation, chain: Int) -> Bool {
   servers = run.carrier.cluster.servers
   manager = latest(run, chain - 1).members[0]
   is_whole(latest(run, chain), servers, run.down)
@@ -23,7 +23,9 @@ pub spec fn counts_as_steady(run: Simulation, chain: Int) -> Bool {
 }
 
 pub spec fn has_ready_spare(run: Simulation, config: Config) -> Bool {
-  any id in run.carrier.cluster.layout.pool(config.id.chain) {
+  layout = run.carrier.cluster.layout
+  any number in 0..layout.members + layout.spares {
+    id = ServerId { chain: config.id.chain, number }
     not config.members.has(id) and not run.down.has(id) and not is_cut_off(run, id)
   }
 }
@@ -36,8 +38,8 @@ pub spec fn may_refill(run: Simulation, id: ServerId) -> Bool {
     and run.windows.is_open(config.id.chain, run.now)
     and config.members.size < run.carrier.cluster.layout.members
     and has_ready_spare(run, config)
-    and counts_as_steady(run, chain)
-    and counts_as_steady(run, chain - 1)
-    and (counts_as_steady(run, chain + 1)
+    and is_steady(run, chain)
+    and is_steady(run, chain - 1)
+    and (is_steady(run, chain + 1)
       or every member in latest(run, chain + 1).members { run.down.has(member) })
 }

@@ -3,7 +3,7 @@
 // A refill freezes a chain that works. So the chain before it has to be able to commit the
 // successor, and the chain after it mustn't need a repair meanwhile.
 import ./diagnosis { is_working, manager_of }
-import ./maintenance { counts_as_steady, has_ready_spare, latest, may_refill }
+import ./maintenance { has_ready_spare, latest, may_refill }
 import ./protocol { Config, ServerId }
 import ./simulation { Simulation, works }
 
