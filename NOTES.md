@@ -1,14 +1,17 @@
 # Notes
 
 ## Open questions about the spec
-- **What if a short chain has none of the three reasons?** We print no `not refilled` line. That happens
-  if the chain before it works but is never steady, because its own manager is in a broken chain and
-  never learns that its last repair was committed.
-- **May a refill begin before its manager knows what it's refilling?** A manager that restarts just as its
-  proposal is committed no longer counts as replacing, so we say yes. As in any repair, it freezes
-  nothing until it has learned of that commit.
-- **Should the message for an unknown action list `refill`?** We say no, since a scenario with no `refill`
-  line has to print what it always has. A malformed `refill` line gets a message of its own.
+- **How does a frozen chain go back to taking writes when its refill is called off?** Rule 1 forbids
+  thawing it. So we give it a successor with the same members in the same order, as in B.1 [b1 b3] to
+  B.2 [b1 b3]. That takes about as long as finishing the refill would, so `cancel` keeps the members but
+  doesn't shorten a pause that has begun. We do so even if no member has frozen yet, since a freeze may
+  be on its way.
+- **What if the manager has already proposed the fuller chain?** We let that refill finish. The proposal
+  is in the manager's log and may have been committed, so another would break rule 2. Undoing it
+  afterward would stop the chain's writes a second time, and leave it shorter. If the proposal is lost
+  with its manager, the next manager keeps the old members.
+- **What if a member is suspected during a refill that's called off?** We count that as a repair after a
+  fault or an alarm, whichever came first, so it takes in spares as ever, up to `members`.
 
 ## Questions that the owner has settled
 - **A silent beat counts against nobody.** If a manager has heard from none of the next chain's servers,
@@ -26,6 +29,14 @@
 - **A replacement may be short,** down to one server, and grows back only at its next repair or
   refill. A chain that works is never frozen to refill it unless a `refill` line asks for that.
 - **A lost chain never goes back to the servers that it replaced,** even if they have every write.
+- **A short chain with none of the three reasons gets no `not refilled` line.** That happens if the chain
+  before it works but is never steady, because its own manager is in a broken chain and never learns that
+  its last repair was committed.
+- **A refill may begin before its manager has learned of the last commit.** A manager that restarts just
+  as its proposal is committed no longer counts as replacing. As in any repair, it freezes nothing until
+  it has learned of that commit.
+- **The message for an unknown action lists `refill` and `cancel`.** A malformed line of either kind gets
+  a message of its own.
 
 ## Rules that must always hold
 1. A frozen server never accepts another write under its old configuration.
@@ -49,10 +60,17 @@
     it works, no member is cut off, and its manager isn't replacing it. A manager that's up and unfrozen
     is replacing it from when it suspects a member, finds one frozen or begins a refill, until it learns
     of the commit or restarts.
-12. A refill is an ordinary repair with no suspect, so rules 1 to 3 hold through it.
+12. A refill is an ordinary repair with no suspect, so rules 1 to 3 hold through it, even if it's
+    called off.
 13. Refills alone never leave a chain stuck or shorter, even when every chain is short at once.
 14. On a healthy ring whose faults have played out, a long enough window fills each chain that it
-    covers, as far as the spares that are up allow.
+    covers, as far as the spares that are up allow, unless it's called off.
+15. After a `cancel`, no refill of that chain begins until a later `refill` line opens a window for it.
+16. Calling off maintenance never by itself leaves a chain stuck or shorter.
+17. A refill that's called off before its successor is proposed leaves the chain with the members that it
+    had, whichever manager finishes it, unless a manager has suspected one of them since it began.
+18. With no refill under way, a `cancel` adds no messages. A finished refill stays, and a repair after a
+    fault or an alarm goes on as ever.
 
 ## Other rules that a user would notice
 - A circuit is stored on the chain whose index is its number modulo the number of chains, A being 0.
@@ -79,5 +97,10 @@
   chains). The verdict is on that final state, so it leaves out a stall that a restart cured.
 - A manager that restarts or is frozen forgets a refill, as it does a suspicion.
 - The repair order says "to refill it" of any configuration whose refill had begun, even if that was
-  forgotten and a fault replaced it later.
+  forgotten and a fault replaced it later. It doesn't if the refill was called off before that
+  successor was proposed.
+- A refill that's called off stays so, even if a new window opens before the chain works again. The
+  chain may then be refilled afresh.
+- A `cancel` reaches a manager that's cut off, as an alarm does. One that restarts or takes over is told
+  before it does anything else.
 - A window of 0 ms refills nothing, but still gets a short chain its `not refilled` line.
