@@ -18,6 +18,8 @@ import ./simulation
 //   at MS flaky N% for MS
 //   at MS refill CHAIN for MS
 //   at MS refill all for MS
+//   at MS cancel CHAIN
+//   at MS cancel all
 type Command =
   // play a scenario, and show the repairs or why they're stuck
   | run(scenario: cli.FileOrDash, Run)

@@ -21,6 +21,12 @@ const refill_closed_report: [u8] = embed "../test/expected/refill-closed.out"
 const refill_taken_over_report: [u8] = embed "../test/expected/refill-taken-over.out"
 const refill_after_lost_chain_report: [u8] = embed "../test/expected/refill-after-lost-chain.out"
 const refill_after_repair_report: [u8] = embed "../test/expected/refill-after-repair.out"
+const cancel_before_refill_report: [u8] = embed "../test/expected/cancel-before-refill.out"
+const cancel_at_beat_report: [u8] = embed "../test/expected/cancel-at-beat.out"
+const cancel_one_of_all_report: [u8] = embed "../test/expected/cancel-one-of-all.out"
+const cancel_in_order_report: [u8] = embed "../test/expected/cancel-in-order.out"
+const cancel_during_repair_report: [u8] = embed "../test/expected/cancel-during-repair.out"
+const cancel_after_refill_report: [u8] = embed "../test/expected/cancel-after-refill.out"
 
 fn with_tool(scene: fn()) { scenarios.run(main, autostart: false, scene) }
 
@@ -177,6 +183,96 @@ test "a refill waits for the next chain's repair" with scenarios {
   })
 }
 
+test "a window that's called off refills nothing, and says that it has closed" with scenarios {
+  script = """
+    spares 0
+    at 100 crash b2
+    at 500 refill B for 5000
+    at 900 cancel B
+    at 1000 restart b2
+    at 1100 assign 100 acme
+    """
+  with_tool(() => {
+    expect run_on(script, "--writes")
+      == CommandResult { stdout: cancel_before_refill_report.utf8_lossy() }
+  })
+}
+
+test "a cancel comes before a beat at the same time, and a later window has its own length"
+    with scenarios {
+  script = """
+    spares 0
+    at 100 crash b2
+    at 1000 restart b2
+    at 2000 refill B for 9000
+    at 2035 cancel B
+    at 3000 refill B for 10
+    """
+  with_tool(() => {
+    expect run_on(script) == CommandResult { stdout: cancel_at_beat_report.utf8_lossy() }
+  })
+}
+
+test "calling off one chain leaves the others their window" with scenarios {
+  script = """
+    spares 0
+    at 100 crash b2
+    at 600 crash c2
+    at 1200 refill all for 5000
+    at 1300 cancel B
+    at 1500 restart b2
+    at 1500 restart c2
+    """
+  with_tool(() => {
+    expect run_on(script) == CommandResult { stdout: cancel_one_of_all_report.utf8_lossy() }
+  })
+}
+
+test "refills and cancels at the same time act in the order written" with scenarios {
+  script = """
+    spares 0
+    at 100 crash b2
+    at 600 crash c2
+    at 1200 refill C for 5000
+    at 1300 refill all for 5000
+    at 1300 cancel all
+    at 1300 refill B for 500
+    at 1500 restart b2
+    at 1500 restart c2
+    """
+  with_tool(() => {
+    expect run_on(script) == CommandResult { stdout: cancel_in_order_report.utf8_lossy() }
+  })
+}
+
+test "a cancel leaves a repair alone, and gives no reason to a chain that had no window"
+    with scenarios {
+  script = """
+    spares 0
+    at 100 crash b2
+    at 360 cancel B
+    at 1000 restart b2
+    """
+  with_tool(() => {
+    expect run_on(script) == CommandResult { stdout: cancel_during_repair_report.utf8_lossy() }
+  })
+}
+
+test "a refill that has finished stays, but no other follows it" with scenarios {
+  script = """
+    spares 0
+    at 100 crash b2
+    at 0 refill B for 9000
+    at 1000 restart b2
+    at 2000 cancel B
+    at 2500 crash b3
+    at 3500 restart b3
+    """
+  with_tool(() => {
+    expect run_on(script) == CommandResult { stdout: cancel_after_refill_report.utf8_lossy() }
+  })
+}
+
 fn refusal(message: Str) -> CommandResult {
   CommandResult { exit_code: 2, stderr: "chains: {message}\n" }
 }
@@ -187,7 +283,16 @@ test "bad input exits with 2" with scenarios {
     expect run_on("\nat 5 crash z9") == refusal("line 2: this ring has no such server")
     expect run_on("chains 3\nat 100 refill D for 1000\n")
       == refusal("line 2: this ring has no such chain")
+    expect run_on("at 0 refill all for 500\nat 100 cancel D\n")
+      == refusal("line 2: this ring has no such chain")
     expect run_on([255]) == refusal("the scenario isn't UTF-8")
+  })
+}
+
+test "the message for an unknown action lists every action" with scenarios {
+  actions = "assign, crash, restart, suspect, isolate, flaky, refill or cancel"
+  with_tool(() => {
+    expect run_on("at 0 refil B for 500\n") == refusal("line 1: expected {actions}, as in --help")
   })
 }
 

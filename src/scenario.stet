@@ -13,8 +13,11 @@ pub type Action =
   | isolate(ServerId, length: Millis)
   | flaky(Percent, length: Millis)
   | refill(Target, length: Millis)
+  | cancel(Target)
 
 pub type Target = chain(Chain) | all
+
+pub fn Target.covers(self, chain: Chain) -> Bool { self == :all or self == :chain(chain) }
 
 pub data Cue { at: Millis, action: Action }
 
@@ -28,7 +31,7 @@ pub data Empty {}
 
 pub table Problem | message: Str {
   unknown_line    | "expected `chains N`, `members N`, `spares N` or `at MS ACTION`"
-  unknown_action  | "expected assign, crash, restart, suspect, isolate or flaky, as in --help"
+  unknown_action  | "expected assign, crash, restart, suspect, isolate, flaky, refill or cancel, as in --help"
   late_layout     | "the ring's layout has to come before the first `at`"
   not_a_number    | "expected a whole number"
   bad_chains      | "a ring has 2 to 26 chains"
@@ -39,6 +42,7 @@ pub table Problem | message: Str {
   bad_circuit     | "a circuit is a whole number from 0 to 2^56"
   bad_customer    | "a customer's name can't have control characters"
   bad_refill      | "expected `refill CHAIN for MS` or `refill all for MS`"
+  bad_cancel      | "expected `cancel CHAIN` or `cancel all`"
   unknown_server  | "this ring has no such server"
   unknown_chain   | "this ring has no such chain"
 }
@@ -85,6 +89,8 @@ fn parse_action(words: [Str], layout: Layout) -> Action {
     ["flaky", share, "for", length] => :flaky(parse_percent(share), parse_time(length))
     ["refill", name, "for", length] => :refill(parse_target(name, layout), parse_time(length))
     ["refill", ..] => fail Problem.bad_refill
+    ["cancel", name] => :cancel(parse_target(name, layout))
+    ["cancel", ..] => fail Problem.bad_cancel
     else => fail Problem.unknown_action
   }
 }
@@ -140,5 +146,7 @@ fn action_words(action: Action) -> Text {
     :flaky(percent, length) => "flaky {percent}% for {length}"
     :refill(:chain(chain), length) => "refill {chain_name(chain)} for {length}"
     :refill(:all, length) => "refill all for {length}"
+    :cancel(:chain(chain)) => "cancel {chain_name(chain)}"
+    :cancel(:all) => "cancel all"
   }
 }

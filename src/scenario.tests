@@ -13,13 +13,15 @@ const every_action = """
   at 60 flaky 25% for 400
   at 70 refill B for 500
   at 80 refill all for 0
+  at 90 cancel A
+  at 90 cancel all
 
   """
 
 test "every kind of line is read, and written back the same" {
   scenario = parse(every_action)
   expect scenario.layout == Layout { chains: 2, members: 2, spares: 1 }
-  expect scenario.cues.map(cue => cue.at) == [0, 30, 20, 40, 50, 60, 70, 80]
+  expect scenario.cues.map(cue => cue.at) == [0, 30, 20, 40, 50, 60, 70, 80, 90, 90]
   expect scenario.cues.map(cue => cue.action) == [
     :assign(7, "acme"),
     :crash(b(3)),
@@ -29,6 +31,8 @@ test "every kind of line is read, and written back the same" {
     :flaky(25, 400),
     :refill(:chain(1), 500),
     :refill(:all, 0),
+    :cancel(:chain(0)),
+    :cancel(:all),
   ]
   expect scenario.script() == every_action
 }
@@ -76,6 +80,13 @@ test "a refill needs a length, as an outage does" {
   expect problem_in("at 5 refill B for {each(-1, 86_400_001)}") == :bad_time
   expect problem_in("at 5 refill B for ever") == :not_a_number
   expect problem_in("at 5 refill {each("", "B", "B for", "A B for 1")}") == :bad_refill
+}
+
+test "a cancel names its chains as a refill does, and has no length" {
+  name = each("D", "b", "b1", "AB", "ALL", "All", "@", "É", "1")
+  expect problem_in("at 5 cancel {name}") == :unknown_chain
+  expect problem_in("chains 26\nat 5 cancel Z") is none
+  expect problem_in("at 5 cancel {each("", "A B", "B for 1")}") == :bad_cancel
 }
 
 expect parse("\n# a comment\nchains") fails BadLine { number: 3, problem: :unknown_line }

@@ -156,6 +156,7 @@ fn Simulation.act(edit self, action: Action) {
     }
     // A window isn't trouble, so it doesn't keep the run going.
     :refill(target, length) => @windows.open(target, @now + length, @carrier.cluster.layout)
+    :cancel(target) => @windows.close(target, @carrier.cluster.layout)
   }
 }
 

@@ -388,7 +388,7 @@ fn Shadow.act(edit self, action: Action) -> List<Packet> {
 
       []
     }
-    :crash(_) | :isolate(_, _) | :flaky(_, _) | :refill(_, _) => []
+    :crash(_) | :isolate(_, _) | :flaky(_, _) | :refill(_, _) | :cancel(_) => []
   }
 }
 

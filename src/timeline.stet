@@ -98,6 +98,8 @@ pub fn Event.sentence(self) -> Text {
     :cue(:refill(:chain(chain), length)) =>
       "chain {chain_name(chain)} may be refilled for {length} ms"
     :cue(:refill(:all, length)) => "every chain may be refilled for {length} ms"
+    :cue(:cancel(:chain(chain))) => "chain {chain_name(chain)}'s maintenance is called off"
+    :cue(:cancel(:all)) => "every chain's maintenance is called off"
     :unwatched(id) => "no manager is watching {id}"
     :acknowledged(receipt) =>
       "{receipt.config} acknowledges circuit {receipt.write.circuit} for {receipt.write.customer}"

@@ -24,9 +24,16 @@ pub fn Windows.open(edit self, target: Target, until: Int, layout: Layout) {
   for chain in 0..layout.chains {
     invariant extends(old self, self, target, until, chain)
 
-    if target != :all and target != :chain(chain) { continue }
+    if not target.covers(chain) { continue }
     edit end = @ends.get_or_insert(chain, until)
     end = max(end, until)
+  }
+}
+
+// Closes every window of the chains that the target names. They still count as having had one.
+pub fn Windows.close(edit self, target: Target, layout: Layout) {
+  for chain in 0..layout.chains {
+    if target.covers(chain) and @ends.has(chain) { @ends[chain] = Int.min_value() }
   }
 }
 
@@ -47,4 +54,18 @@ test "a window covers just its target, stops short of its end, and never shorten
   windows.open(:all, 20, Layout {})
   expect windows.is_open(0, 19) and windows.is_open(2, 19) and not windows.is_open(2, 20)
   expect windows.is_open(1, 499)
+}
+
+test "closing covers just its target, and a later window has just its own length" {
+  var windows = Windows()
+  windows.close(:all, Layout {})
+  expect not windows.has_opened(1)
+
+  windows.open(:all, 500, Layout {})
+  windows.close(:chain(1), Layout {})
+  expect windows.has_opened(1) and not windows.is_open(1, 0)
+  expect windows.is_open(0, 499) and windows.is_open(2, 499)
+
+  windows.open(:chain(1), 20, Layout {})
+  expect windows.is_open(1, 19) and not windows.is_open(1, 20)
 }

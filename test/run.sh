@@ -43,3 +43,5 @@ fi
 expect_exit 0 "$PROGRAM" --help
 expect_text out 'at MS crash SERVER'
 expect_text out 'at MS refill CHAIN for MS'
+expect_text out 'at MS cancel CHAIN'
+expect_text out 'at MS cancel all'
