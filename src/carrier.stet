@@ -81,6 +81,12 @@ pub fn Carrier.refill(edit self, manager: ServerId, config: ConfigId) {
   proof circuits_follow(@cluster, @center)
 }
 
+pub fn Carrier.call_off(edit self, manager: ServerId, config: ConfigId) {
+  @cluster.call_off(manager, config)
+  proof history_goes_on(old @cluster, @cluster, @center.requests)
+  proof circuits_follow(@cluster, @center)
+}
+
 pub fn Carrier.restart(edit self, id: ServerId) {
   @cluster.restart(id)
   proof history_goes_on(old @cluster, @cluster, @center.requests)

@@ -10,7 +10,7 @@ fn hostile_step(edit carrier: Carrier, edit orders: Orders, edit rng: random.Rng
   id = ids[rng.below(ids.size)]
   tickets = carrier.cluster.in_flight.keys()
   if rng.below(tickets.size + 2) < 2 {
-    match rng.below(41) {
+    match rng.below(42) {
       0 => carrier.suspect(id, ServerId {
         ..ids[rng.below(ids.size)],
         chain: carrier.cluster.layout.next(id.chain),
@@ -26,6 +26,10 @@ fn hostile_step(edit carrier: Carrier, edit orders: Orders, edit rng: random.Rng
       12 => {
         next = carrier.cluster.layout.next(id.chain)
         carrier.refill(id, carrier.cluster.ledger.official[next].id)
+      }
+      13 => {
+        next = carrier.cluster.layout.next(id.chain)
+        carrier.call_off(id, carrier.cluster.ledger.official[next].id)
       }
       else => carrier.beat(:server(id))
     }

@@ -1,8 +1,8 @@
 // All the servers, and the messages on their way between them.
 //
 // The caller plays the network and the clock. It may deliver, repeat or drop any message, in any
-// order, and give any server a beat, a suspicion, a refill or a restart at any moment. It can't
-// forge one server's message to another.
+// order, and give any server a beat, a suspicion, an operator's order or a restart at any moment.
+// It can't forge one server's message to another.
 import ./commitment {
   is_at_most_next, is_ledger_of, ledger_is_true, lists_commits, names_latest, step_keeps_ledger,
   uses_only_committed,
@@ -134,6 +134,10 @@ pub fn Cluster.suspect(edit self, manager: ServerId, member: ServerId) {
 
 pub fn Cluster.refill(edit self, manager: ServerId, config: ConfigId) {
   @run(manager, :refill(config))
+}
+
+pub fn Cluster.call_off(edit self, manager: ServerId, config: ConfigId) {
+  @run(manager, :call_off(config))
 }
 
 pub fn Cluster.restart(edit self, id: ServerId) { @run(id, :restart) }

@@ -57,11 +57,12 @@ fn hostile_step(edit cluster: Cluster, edit rng: random.Rng, write_id: Size) {
   id = ids[rng.below(ids.size)]
   tickets = cluster.in_flight.keys()
   if rng.below(tickets.size + 2) < 2 {
-    match rng.below(41) {
+    match rng.below(42) {
       0 => cluster.suspect(id, ids[rng.below(ids.size)])
       1 => cluster.restart(id)
       2..=14 => cluster.submit(id, sample_write(write_id))
       15 => cluster.refill(id, cluster.ledger.official[cluster.layout.next(id.chain)].id)
+      16 => cluster.call_off(id, cluster.ledger.official[cluster.layout.next(id.chain)].id)
       else => cluster.beat(id)
     }
 

@@ -31,6 +31,7 @@ pub type Input =
   | beat                 // Its timer has fired.
   | suspicion(ServerId)  // Its failure detector blames a member of the next chain.
   | refill(ConfigId)     // The operator wants this configuration of the next chain replaced.
+  | call_off(ConfigId)   // The operator no longer wants members added to it.
   | restart
 
 pub fn Server.new(id: ServerId, layout: Layout) -> Server {
@@ -83,6 +84,13 @@ pub fn Server.handle(edit self, input: Input) -> List<Envelope> {
     }
     :refill(id) => {
       @last_refill = id
+      if edit @watch is some(watch) { watch.is_refill_called_off = false }
+      []
+    }
+    // A freeze can't be taken back, and one may be on its way. So the replacement goes on, and
+    // this server still counts as replacing, which keeps the operator from freezing its chain too.
+    :call_off(id) => {
+      if edit @watch is some(watch) and watch.config.id == id { watch.is_refill_called_off = true }
       []
     }
     :restart => {

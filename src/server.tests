@@ -175,3 +175,38 @@ test "a refill waits until its manager knows that the configuration was committe
   expect head.is_replacing()
   expect head.freezes_at_beat() == short.members.map(id => to_server(id, :freeze(short.id)))
 }
+
+// The head of A, which has begun to refill B.1 and has found it frozen.
+fn head_in_refill() -> Server {
+  var head = head_with_proposal()
+  head.learn_of_commit()
+  _ = head.handle(:refill(short.id))
+  _ = head.hear_from(b(3), :status(short.id))
+  head
+}
+
+fn Server.proposal_once_copied(edit self) -> Config? {
+  for number in 1..=3 { _ = @hear_from(b(number), :copied(short.id, 1)) }
+  @replica?.proposal()
+}
+
+test "a refill that's called off goes on to a successor with the same members" {
+  var head = head_in_refill()
+  expect head.handle(:call_off(short.id)).is_empty() and head.is_replacing()
+  expect head.handle(:beat).has(to_server(b(3), :send_copy(short.id, short.members)))
+  expect head.proposal_once_copied() == config_of(1, 2, [1, 3])
+}
+
+test "a refill goes ahead if another was called off, or it has been ordered again" {
+  var head = head_in_refill()
+  orders: List<Input> = each([:call_off(first.id)], [:call_off(short.id), :refill(short.id)])
+  for order in orders { _ = head.handle(order) }
+  expect head.proposal_once_copied() == config_of(1, 2, [1, 3, 2])
+}
+
+test "a proposal stands, though its refill is called off" {
+  var head = head_in_refill()
+  _ = head.proposal_once_copied()
+  _ = head.handle(:call_off(short.id))
+  expect head.proposal_once_copied() == config_of(1, 2, [1, 3, 2])
+}

@@ -253,7 +253,7 @@ fn Tally.count(edit self, server: Server, input: Input) {
       @heard_since_beat = Set<Chain>()
     }
     :suspicion(id) => @suspects.add(id)
-    :message(:center, _) | :refill(_) | :restart => {}
+    :message(:center, _) | :refill(_) | :call_off(_) | :restart => {}
   }
 }
 

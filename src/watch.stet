@@ -20,6 +20,7 @@ fn Peer.is_answering(self) -> Bool { @missed_beats <= patience }
 pub type Watch {
   pub readonly config: Config,
   wanted_members: Size,
+  pub is_refill_called_off: Bool = false,
   peers: List<Peer>,  // The whole pool, by number.
 }
 
@@ -68,7 +69,8 @@ pub fn Watch.source(self) -> ServerId? {
 }
 
 // Keeps the trusted members in their order, and fills up with spares and then with suspects that
-// have answered after all. Returns none if no server is answering.
+// have answered after all. A refill that's called off adds nobody, unless a suspect has made a
+// repair of it. Returns none if no server is answering.
 pub fn Watch.replacement(self) -> Members? {
   // If it suspects no member and they all answer, as in a refill, they all stay.
   claim if @config.members.size <= @wanted_members and every id in @config.members {
@@ -78,6 +80,8 @@ pub fn Watch.replacement(self) -> Members? {
   }
 
   trusted = @config.members.filter(id => not @peers[id.number].is_suspect)
+  if @is_refill_called_off and trusted == @config.members { return @config.members }
+
   spares = @peers.map(peer => peer.id).filter(id => not @config.members.has(id))
   answering = (trusted + spares + @suspects()).filter(id => @peers[id.number].is_answering())
   Members.of(answering.first_items(@wanted_members))

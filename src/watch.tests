@@ -61,3 +61,14 @@ test "a replacement is ready only when every member holds that much of the log" 
   expect watch.confirm_copy(b(4), 5) is none
   expect watch.confirm_copy(b(3), 4) == [b(1), b(3), b(4)]
 }
+
+test "a refill that's called off adds nobody, but a repair fills the chain as ever" {
+  var watch = Watch(config_of(1, 1, [3, 1]), Layout {})
+  expect watch.replacement() == [b(3), b(1), b(2)]
+
+  watch.is_refill_called_off = true
+  expect watch.replacement() == [b(3), b(1)]
+
+  watch.suspect(b(3))
+  expect watch.replacement() == [b(1), b(2), b(4)]
+}
