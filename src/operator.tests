@@ -57,6 +57,73 @@ test "a chain that's still short, or is short again, is refilled again" {
   expect final_b(short_b + window + "at 2000 crash b1\nat 3000 restart b1") == "B.4 [b3 b2 b1]"
 }
 
+// a1 begins this refill at 2035, and proposes B.2 at 2103.
+const refill_of_b = short_b + "at 2000 refill B for 9000\n"
+
+test "a refill is dropped if it's called off before the proposal, and otherwise finishes" {
+  at = each(2030..2145)
+  run = played(refill_of_b + "at {at} cancel B\nat {at} assign 100 acme")
+  expected = if at <= 2035 {
+    "B.1 [b1 b3]"
+  } else if at <= 2103 {
+    "B.2 [b1 b3]"
+  } else {
+    "B.2 [b1 b3 b2]"
+  }
+
+  expect "{run.carrier.cluster.ledger.official[1]}" == expected
+  expect run.verdict() == :healthy and run.carrier.center.acknowledged == 1
+}
+
+test "calling off another chain leaves a refill alone" {
+  expect final_b(refill_of_b + "at 2060 cancel {each("A", "C")}") == "B.2 [b1 b3 b2]"
+}
+
+test "a refill stays called off if its manager restarts, is cut off or is replaced" {
+  trouble = each(
+    "at 2070 restart a1",
+    "at 2090 restart a1",  // The answers to the copy are on their way.
+    "at 2050 restart a1",
+    "at 2050 crash a1\nat 2070 restart a1",
+    "at 2050 isolate a1 for 60",
+    "at 2050 isolate a1 for 900",
+    "at 2050 crash a1",
+    "at 2070 suspect a1",
+  )
+  expect final_b(refill_of_b + "at 2060 cancel B\n{trouble}") == "B.2 [b1 b3]"
+}
+
+test "a proposal that's lost with its manager isn't made again after a cancel" {
+  lost = refill_of_b + "at 2100 crash a2\nat 2110 crash a1\n"
+  expect final_b(lost) == "B.2 [b1 b3 b2]"
+  expect final_b(lost + "at 2120 cancel B") == "B.2 [b1 b3]"
+}
+
+test "a fault or an alarm during a refill is repaired as ever, though the refill is called off" {
+  (trouble, repaired) = each(
+    ("at 2050 crash b3", "B.2 [b1 b2]"),
+    ("at 2050 suspect b3", "B.2 [b1 b2 b3]"),
+    ("at 2050 suspect b3\nat 2055 restart a1", "B.2 [b1 b3 b2]"),
+  )
+  expect final_b(refill_of_b + "at {each(2045, 2060)} cancel B\n{trouble}") == repaired
+}
+
+test "a new window refills a chain afresh, once the refill that was called off has ended" {
+  called_off = refill_of_b + "at 2060 cancel B\n"
+  expect final_b(called_off + "at 2060 refill B for 60") == "B.2 [b1 b3]"
+  expect final_b(called_off + "at 2060 refill B for 900") == "B.3 [b1 b3 b2]"
+}
+
+test "a refill that was forgotten and called off hinders no later refill or repair" {
+  // Its freezes are lost, and a1 restarts before it can send more.
+  lost = "at 2036 isolate b1 for 20\nat 2036 isolate b3 for 20\nat 2040 restart a1\n"
+  called_off = refill_of_b + lost + "at 2060 cancel B\n"
+  expect final_b(called_off) == "B.1 [b1 b3]"
+
+  later = each("at 3000 refill B for 100", "at 3000 suspect b3\nat 3050 restart a1")
+  expect final_b(called_off + later) == "B.2 [b1 b3 b2]"
+}
+
 // The rest ask what refills do to a ring, and know nothing of the conditions for one.
 
 const day = 86_400_000

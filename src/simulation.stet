@@ -5,9 +5,9 @@ import ./cluster { Ticket }
 import ./commitment { is_latest }
 import ./diagnosis { Finding, Verdict, is_right, is_whole, verdict_on }
 import ./maintenance { latest, may_refill }
-import ./operator { refill_due }
-import ./protocol { Address, Config, Layout, ServerId }
-import ./scenario { Action, Percent, Scenario }
+import ./operator { Refill, call_off_due, is_manager, refill_due }
+import ./protocol { Address, Config, ConfigId, Layout, ServerId }
+import ./scenario { Action, Percent, Scenario, Target }
 import ./timeline { Event, Step, events_since, glance_at }
 import ./watch { patience }
 import ./windows { Windows }
@@ -30,6 +30,8 @@ pub type Simulation {
   pub readonly timeline: List<Step> = [],
   pub readonly now: Int = 0,
   pub readonly windows: Windows = Windows(),
+  // Each refill that has begun, unless a suspicion has since made a repair of it.
+  pub readonly refills: Map<ConfigId, Refill> = Map(),
   pub readonly isolated_until: Map<ServerId, Int> = Map(),
   flaky_spells: List<FlakySpell> = [],
   rng: random.Rng,
@@ -156,7 +158,14 @@ fn Simulation.act(edit self, action: Action) {
     }
     // A window isn't trouble, so it doesn't keep the run going.
     :refill(target, length) => @windows.open(target, @now + length, @carrier.cluster.layout)
-    :cancel(target) => @windows.close(target, @carrier.cluster.layout)
+    :cancel(target) => @cancel(target)
+  }
+}
+
+fn Simulation.cancel(edit self, target: Target) {
+  @windows.close(target, @carrier.cluster.layout)
+  for chain, config in @carrier.cluster.ledger.official {
+    if target.covers(chain) and @refills.has(config.id) { @refills[config.id] = :called_off }
   }
 }
 
@@ -192,6 +201,7 @@ fn Simulation.refill_if_due(edit self, id: ServerId) {
 
   config = refill_due(self, id) else return
   @carrier.refill(id, config.id)
+  @refills[config.id] = :wanted
   @record(:refills(id, config))
 }
 
@@ -213,15 +223,28 @@ fn Simulation.arrive(edit self, ticket: Ticket) {
 
 // Gives one server an input, and records what it does.
 fn Simulation.observe(edit self, id: ServerId, give_input: fn(edit Carrier)) {
+  // A manager may have restarted or taken over since its last input, and may propose on this one.
+  if call_off_due(self, id) is some(config) { @carrier.call_off(id, config) }
+
   before = glance_at(@carrier.cluster.servers[id])
   repairs_before = @carrier.cluster.ledger.repairs.size
   give_input(edit @carrier)
-  for event in events_since(before, @carrier.cluster.servers[id], @down) { @record(event) }
+  for event in events_since(before, @carrier.cluster.servers[id], @down) {
+    if event is :suspects(_, _, _) { @give_way_to_repair(id) }
+    @record(event)
+  }
 
   // This comes last, since a proposal or a join in the same step may be what commits it.
   for index in repairs_before..@carrier.cluster.ledger.repairs.size {
     repair = @carrier.cluster.ledger.repairs[index]
     @record(:commits(repair.by, repair.successor))
+  }
+}
+
+// A repair after a fault or an alarm can't be called off, even if it began as a refill.
+fn Simulation.give_way_to_repair(edit self, id: ServerId) {
+  if is_manager(self, id) and @carrier.cluster.servers[id].watch is some(watch) {
+    @refills.swap_remove(watch.config.id)
   }
 }
 
