@@ -27,6 +27,8 @@ const cancel_one_of_all_report: [u8] = embed "../test/expected/cancel-one-of-all
 const cancel_in_order_report: [u8] = embed "../test/expected/cancel-in-order.out"
 const cancel_during_repair_report: [u8] = embed "../test/expected/cancel-during-repair.out"
 const cancel_after_refill_report: [u8] = embed "../test/expected/cancel-after-refill.out"
+const cancel: [u8] = embed "../scenarios/cancel.txt"
+const cancel_report: [u8] = embed "../test/expected/cancel.out"
 
 fn with_tool(scene: fn()) { scenarios.run(main, autostart: false, scene) }
 
@@ -270,6 +272,12 @@ test "a refill that has finished stays, but no other follows it" with scenarios 
     """
   with_tool(() => {
     expect run_on(script) == CommandResult { stdout: cancel_after_refill_report.utf8_lossy() }
+  })
+}
+
+test "a frozen chain whose refill is called off takes writes with its old members" with scenarios {
+  with_tool(() => {
+    expect run_on(cancel, "--writes") == CommandResult { stdout: cancel_report.utf8_lossy() }
   })
 }
 

@@ -3,6 +3,7 @@
 import ./protocol { Config, Layout, ServerId }
 import ./samples { FewFaults, RefillLayout, SmallLayout, refill_scenario, rough_scenario }
 import ./scenario { Scenario }
+import ./timeline { Step }
 
 const letters = ["A", "B", "C", "D"]
 
@@ -41,13 +42,35 @@ fn unacknowledged(run: Simulation, chain: Int) -> Int {
   })
 }
 
+fn calls_off(step: Step, chain: Int) -> Bool {
+  step.event == :cue(:cancel(:all)) or step.event == :cue(:cancel(:chain(chain)))
+}
+
+// A refill of `replaced` began, and wasn't called off before `successor` was proposed.
+fn was_refill(timeline: [Step], replaced: Config, successor: Config) -> Bool {
+  for index, step in timeline {
+    if step.event is :refills(_, begun) and begun == replaced {
+      for later in timeline[index..] {
+        if calls_off(later, replaced.id.chain) { break }
+        if later.event is :proposes(_, config) and config == successor { return true }
+      }
+    }
+  }
+
+  false
+}
+
 // All the true reasons why a short chain wasn't refilled, if any line asked for that.
 fn excuses(run: Simulation, config: Config, latest: [Config]) -> List<Text> {
   chain = config.id.chain
-  window_ends = run.timeline.filter_map(step => match step.event {
-    :cue(:refill(target, length)) if target == :all or target == :chain(chain) => step.at + length
-    else => none
-  })
+  var window_ends = List<Int>()
+  for step in run.timeline {
+    if step.event is :cue(:refill(target, length)) and (target == :all or target == :chain(chain)) {
+      window_ends.push(step.at + length)
+    } else if calls_off(step, chain) {
+      window_ends = window_ends.map(end => min(end, step.at))
+    }
+  }
 
   var reasons = List<Text>()
   if window_ends.is_empty() { return reasons }
@@ -107,11 +130,8 @@ fn expect_true_report(script: Scenario, seed: Int) -> Text {
   for step in run.timeline {
     if step.event is :commits(_, config) {
       change = "{manager_letter(config, layout)} replaced {latest[config.id.chain]} with {config}"
-      was_refill = run.timeline.any(other => {
-        other.event is :refills(_, begun) and begun == latest[config.id.chain]
-      })
-
-      purpose = if was_refill { ", to refill it" } else { "" }
+      is_refill = was_refill(run.timeline, latest[config.id.chain], config)
+      purpose = if is_refill { ", to refill it" } else { "" }
       repairs.push("{repairs.size + 1}. at {step.at} ms, {change}{purpose}")
       latest[config.id.chain] = config
     } else if step.event is :acknowledged(receipt) {
@@ -179,6 +199,17 @@ test "a refill that was forgotten still marks the repair that replaces its confi
   expect expect_true_report(scenario.parse(script), 1).contains("its window has closed")
   expect expect_true_report(scenario.parse(script + "at 3000 suspect b1"), 1)
     .contains("with B.2 [b2 b1], to refill it")
+}
+
+test "a refill that's called off is marked only if its successor had been proposed" {
+  (cancel, ending) = each(
+    ("at 2060 cancel B", "with B.2 [b1]\n"),
+    ("at 2060 cancel all\nat 2060 suspect b1", "with B.2 [b2 b1]\n"),
+    ("at 2060 cancel C", "with B.2 [b1 b2], to refill it\n"),
+    ("at 2060 crash a2\nat 2120 cancel B", "with B.2 [b1 b2], to refill it\n"),
+  )
+  script = "{short_b}at 1000 restart b2\nat 2000 refill B for 900\n{cancel}"
+  expect expect_true_report(scenario.parse(script), 1).contains(ending)
 }
 
 test "a short chain gets no reason if none of the three is true" {
