@@ -1,7 +1,9 @@
 // The proofs stop at the values that the report is given, so this works out its summary afresh,
 // from the script, the timeline and the servers.
 import ./protocol { Config, Layout, ServerId }
-import ./samples { FewFaults, RefillLayout, SmallLayout, refill_scenario, rough_scenario }
+import ./samples {
+  FewFaults, RefillLayout, SmallLayout, cancel_scenario, refill_scenario, rough_scenario,
+}
 import ./scenario { Scenario }
 import ./timeline { Step }
 
@@ -176,6 +178,15 @@ test "the report says which repairs were refills, and why a chain wasn't refille
 ) {
   set_time_limit(120s)
   _ = expect_true_report(refill_scenario(layout, faults, seed), seed)
+}
+
+test "the report is true of refills and windows that are called off" (
+  layout: RefillLayout,
+  faults: FewFaults,
+  seed: Int,
+) {
+  set_time_limit(120s)
+  _ = expect_true_report(cancel_scenario(layout, faults, seed), seed)
 }
 
 const short_b = "members 2\nspares 0\nat 100 crash b2\n"

@@ -3,6 +3,7 @@ import random
 import ./generator
 import ./protocol { Chain, Config, ConfigId, Layout, ServerId, Write }
 import ./scenario { Action, Cue, Scenario, Target }
+import ./simulation
 
 // These count from 1, as the servers' names do.
 pub fn a(number: Int) -> ServerId { ServerId { chain: 0, number: number - 1 } }
@@ -73,5 +74,49 @@ pub fn refill_scenario(layout: RefillLayout, faults: FewFaults, seed: Int) -> Sc
   }
 
   script.cues += rough
+  script
+}
+
+// Calls off a refill that the script leads to, at about the time that it's under way, and may open
+// a new window soon after. Returns its manager and the time, or none if no refill begins after
+// `start`.
+pub fn call_off_a_refill(
+  edit script: Scenario,
+  start: Int,
+  seed: Int,
+  edit rng: random.Rng,
+) -> (ServerId, Int)? {
+  timeline = simulation.play(script, seed).timeline
+  step = try timeline.first_where(each => each.at > start and each.event is :refills(_, _))
+  :refills(manager, config) = step.event else panic("it's a refill")
+
+  // The first of these is while the freezes are on their way.
+  at = step.at + [rng.below(10), rng.below(70), rng.below(150)][rng.below(3)]
+  own = Target.chain(config.id.chain)
+  target = [own, own, :all, :chain(rng.below(script.layout.chains))][rng.below(4)]
+  script.cues.push(Cue { at, action: :cancel(target) })
+  if rng.below(2) == 0 {
+    script.cues.push(Cue { at: at + 50 * rng.below(4), action: :refill(:all, rng.below(1000)) })
+  }
+
+  (manager, at)
+}
+
+// A refill scenario in which refills are called off, often as their managers or members fail.
+pub fn cancel_scenario(layout: RefillLayout, faults: FewFaults, seed: Int) -> Scenario {
+  var script = refill_scenario(layout, faults, seed), rng = random.new(seed), start = 0
+  for _ in 0..3 {
+    (manager, at) = call_off_a_refill(edit script, start, seed, edit rng) else break
+    member = ServerId { chain: layout.next(manager.chain), number: rng.below(layout.members) }
+    for _ in 0..rng.below(3) {
+      id = [manager, manager, member][rng.below(3)]
+      faults_of_one: List<Action> = [:restart(id), :crash(id), :suspect(id), :isolate(id, 400)]
+      action = faults_of_one[rng.below(4)]
+      script.cues.push(Cue { at: at + rng.between(-10, 60), action })
+    }
+
+    start = at
+  }
+
   script
 }

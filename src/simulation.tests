@@ -2,7 +2,9 @@ import ./generator
 import ./center { Center, Submission }
 import ./cluster { Packet }
 import ./protocol { Chain, ConfigId, Envelope, Write, to_server }
-import ./samples { FewFaults, RefillLayout, SmallLayout, a, b, refill_scenario, rough_scenario }
+import ./samples {
+  FewFaults, RefillLayout, SmallLayout, a, b, cancel_scenario, refill_scenario, rough_scenario,
+}
 import ./scenario { Cue }
 import ./server { Input, Server }
 
@@ -155,6 +157,15 @@ test "refills among faults leave no repair undone, and lose no write" (
   _ = expect_sound_ending(refill_scenario(layout, faults, seed), seed)
 }
 
+test "cancels among faults leave no repair undone, and lose no write" (
+  layout: RefillLayout,
+  faults: FewFaults,
+  seed: Int,
+) {
+  set_time_limit(120s)
+  _ = expect_sound_ending(cancel_scenario(layout, faults, seed), seed)
+}
+
 // Repairs B, and as that's committed, cuts off some of B's servers and crashes some of the others.
 fn strike_at_commit(layout: Layout, seed: Int, edit rng: random.Rng) -> Scenario {
   var script = Scenario { layout, cues: [Cue { at: 0, action: :suspect(b(1)) }] }
@@ -272,6 +283,8 @@ type Shadow {
   latest: List<Config>,                    // Each chain's latest committed configuration.
   replacing: Map<ServerId, Size> = Map(),  // The epoch that each manager has set out to replace.
   refills: List<Step> = [],
+  // For each refill that no suspicion has followed, how many cues were played before it began.
+  begun_after: Map<ConfigId, Size> = Map(),
 }
 
 data Deadline { sent_at: Int, max_delay: Int, is_alone: Bool }
@@ -304,13 +317,29 @@ fn from_center(submissions: [Submission]) -> List<Packet> {
   })
 }
 
+fn has_cancel(cues: [Cue], chain: Int) -> Bool {
+  cues.any(cue => cue.action == :cancel(:all) or cue.action == :cancel(:chain(chain)))
+}
+
 fn Shadow.give(edit self, id: ServerId, input: Input) -> List<Packet> {
   if @is_down(id) { return [] }
+
+  is_manager = @latest[id.chain].members[0] == id
+  next = @beside(id.chain, 1).id
+  if is_manager
+      and @begun_after.get(next) is some(cues)
+      and has_cancel(@script[cues..@played], next.chain) {
+    expect @servers[id].handle(:call_off(next)).is_empty()
+  }
 
   edit tally = @tallies.get_or_insert(id, Tally {})
   tally.count(@servers[id], input)
   mail = @servers[id].handle(input)
   expect Set.of(@servers[id].watch?.suspects() else []) == tally.suspects
+  if is_manager and not tally.suspects.is_empty() and tally.managed is some(config) {
+    @begun_after.swap_remove(config.id)
+  }
+
   @note_progress(id, input)
   mail.map(envelope => Packet { from: :server(id), envelope })
 }
@@ -351,11 +380,15 @@ fn Shadow.is_steady(self, config: Config) -> Bool {
 
 fn Shadow.may_refill(self, config: Config) -> Bool {
   chain = config.id.chain
-  has_window = @script[..@played].any(cue => {
-    cue.action is :refill(target, length)
-      and (target == :all or target == :chain(chain))
-      and @now < cue.at + length
-  })
+  var has_window = false
+  for index, cue in @script[..@played] {
+    if cue.action is :refill(target, length)
+        and (target == :all or target == :chain(chain))
+        and @now < cue.at + length
+        and not has_cancel(@script[index..@played], chain) {
+      has_window = true
+    }
+  }
 
   has_spare = @servers.keys().any(id => {
     id.chain == chain and not (config.members.has(id) or @is_down(id) or @is_cut_off(:server(id)))
@@ -415,6 +448,7 @@ fn Shadow.beat(edit self, node: Address) -> List<Packet> {
       next = copy @beside(id.chain, 1)
       if @latest[id.chain].members[0] == id and @may_refill(next) {
         @refills.push(Step { at: @now, event: :refills(id, next) })
+        @begun_after[next.id] = @played
         expect @give(id, :refill(next.id)).is_empty()
       }
 
@@ -511,6 +545,15 @@ test "a refill begins exactly when the four conditions hold, and adds no other m
 ) {
   set_time_limit(120s)
   _ = shadowed(refill_scenario(layout, faults, seed), seed)
+}
+
+test "a cancel closes just its windows, tells just its managers, and adds no message" (
+  layout: RefillLayout,
+  faults: FewFaults,
+  seed: Int,
+) {
+  set_time_limit(120s)
+  _ = shadowed(cancel_scenario(layout, faults, seed), seed)
 }
 
 test "a manager that missed a commit is replacing until it learns of it or restarts" {

@@ -1,7 +1,8 @@
 import ./cluster { Cluster }
 import ./protocol { Layout }
 import ./samples {
-  FewFaults, RefillLayout, SmallLayout, a, b, config_of, refill_scenario, rough_scenario,
+  FewFaults, RefillLayout, SmallLayout, a, b, cancel_scenario, config_of, refill_scenario,
+  rough_scenario,
 }
 import ./scenario { Cue, Scenario }
 import ./server { Input }
@@ -253,6 +254,15 @@ test "the timeline tells each step of each refill too" (
 ) {
   set_time_limit(120s)
   _ = read_along(refill_scenario(layout, faults, seed), seed)
+}
+
+test "the timeline tells each step of a refill that's called off" (
+  layout: RefillLayout,
+  faults: FewFaults,
+  seed: Int,
+) {
+  set_time_limit(120s)
+  _ = read_along(cancel_scenario(layout, faults, seed), seed)
 }
 
 // The steps of a run whose sentences have these words.
