@@ -1,8 +1,11 @@
 import random
 import ./protocol { Layout }
-import ./samples { FewFaults, RefillLayout, refill_scenario, shorten_all }
+import ./samples {
+  FewFaults, RefillLayout, call_off_a_refill, cancel_scenario, refill_scenario, shorten_all,
+}
 import ./scenario { Cue, Scenario }
 import ./simulation
+import ./timeline { Event }
 
 // With seed 1, this leaves B.1 [b1 b3] and an idle b2. a1 beats at 2035, 2085 and so on.
 const short_b = "spares 0\nat 100 crash b2\nat 1000 restart b2\n"
@@ -230,4 +233,109 @@ test "one outage leaves no chain stuck or short, if a window is open throughout"
 test "a crash during a refill can stop a ring of two" {
   run = played("chains 2\n{short_b}at 2000 refill B for 100\nat 2060 crash a2")
   expect run.verdict() == :stopped
+}
+
+fn is_cancel_of(event: Event, chain: Int) -> Bool {
+  event == :cue(:cancel(:all)) or event == :cue(:cancel(:chain(chain)))
+}
+
+fn is_window_of(event: Event, chain: Int) -> Bool {
+  event is :cue(:refill(target, _)) and (target == :all or target == :chain(chain))
+}
+
+// No refill begins between a cancel and the next window, and one that's called off before its
+// proposal changes no member unless one was suspected.
+fn expect_cancels_obeyed(run: Simulation) {
+  for index, step in run.timeline {
+    :refills(_, config) = step.event else continue
+    chain = config.id.chain
+    expect run.timeline[..index].last_where(line => {
+      is_cancel_of(line.event, chain) or is_window_of(line.event, chain)
+    }) is some(line) and is_window_of(line.event, chain)
+  }
+
+  for repair in run.carrier.cluster.ledger.repairs {
+    replaced = repair.replaced
+    begun = run.timeline.find_last_where(step => {
+      step.event is :refills(_, config) and config == replaced
+    }) else continue
+
+    since = run.timeline[begun..]
+    proposed = since.find_where(step => {
+      step.event is :proposes(_, config) and config == repair.successor
+    }) else panic("every successor was proposed")
+
+    events = since[..proposed].map(step => copy step.event)
+    if events.any(event => is_cancel_of(event, replaced.id.chain))
+        and not events.any(event => event is :suspects(_, id, _) and replaced.members.has(id)) {
+      expect repair.successor.members == replaced.members
+    }
+  }
+}
+
+test "whatever fails, a cancel drops its chain's refill, and no other begins without a new window" (
+  layout: RefillLayout,
+  faults: FewFaults,
+  seed: Int,
+) {
+  set_time_limit(120s)
+  expect_cancels_obeyed(simulation.play(cancel_scenario(layout, faults, seed), seed))
+}
+
+test "cancels alone leave no chain stuck or shorter, even if all are short" (
+  layout: RefillLayout,
+  seed: Int,
+) {
+  set_time_limit(120s)
+  var script = Scenario { layout }, rng = random.new(seed)
+  var start = shorten_all(edit script, edit rng)
+  repairs_before = simulation.play(script, seed).carrier.cluster.ledger.repairs.size
+  script.cues.push(Cue { at: start, action: :refill(:all, day) })
+  start -= 1
+  for circuit in 0..4 {
+    (_, at) = call_off_a_refill(edit script, start, seed, edit rng) else break
+    script.cues.push(Cue { at, action: :assign(circuit, "acme") })
+    start = at
+  }
+
+  run = simulation.play(script, seed)
+  expect_cancels_obeyed(run)
+  expect run.verdict() == :healthy
+  expect run.carrier.center.acknowledged == run.carrier.center.requested
+  for repair in run.carrier.cluster.ledger.repairs[repairs_before..] {
+    expect repair.successor.members.first_items(repair.replaced.members.size)
+      == repair.replaced.members[..]
+  }
+}
+
+test "a ring of two isn't frozen all the way round by a cancel while a freeze is on its way" (
+  seed: Int,
+) {
+  set_time_limit(120s)
+  short = "at 100 crash a2\nat 1000 crash b2\nat 2000 restart a2\nat 2000 restart b2\n"
+  script = "chains 2\nmembers 2\nspares 0\n{short}at 3000 refill all for 9000\n"
+  timeline = simulation.play(scenario.parse(script), seed).timeline
+  first = timeline.first_where(step => step.event is :refills(_, _)) else panic("one begins")
+  chain = if first.event is :refills(_, config) and config.id.chain == 0 { "A" } else { "B" }
+
+  run = simulation.play(scenario.parse(script + "at {first.at + 1} cancel {chain}"), seed)
+  expect run.verdict() == :healthy and sizes(run) == if chain == "A" { [1, 2] } else { [2, 1] }
+}
+
+test "with no window, a cancel changes nothing but its own line of the timeline" (
+  layout: RefillLayout,
+  faults: FewFaults,
+  seed: Int,
+) {
+  set_time_limit(120s)
+  var script = refill_scenario(layout, faults, seed), rng = random.new(seed)
+  script.cues.retain(cue => cue.action is not :refill(_, _))
+  plain = simulation.play(script, seed)
+  for step in plain.timeline {
+    if rng.below(4) == 0 { script.cues.push(Cue { at: step.at, action: :cancel(:all) }) }
+  }
+
+  run = simulation.play(script, seed)
+  expect run.timeline.filter(step => step.event is not :cue(:cancel(_))) == plain.timeline
+  expect run.carrier.cluster.next_ticket == plain.carrier.cluster.next_ticket
 }
