@@ -1,7 +1,8 @@
-// When a refill may begin, by rule 11 of NOTES.md. These are definitions for claims, which the
-// operator is proved to keep to. None of it runs.
+// When a refill may begin, by rules 11 and 15 of NOTES.md. These are definitions for claims, which
+// the operator is proved to keep to. None of it runs.
 import ./diagnosis { is_whole }
-import ./protocol { Config, ServerId }
+import ./protocol { Chain, Config, ServerId }
+import ./scenario { Target }
 import ./simulation { Simulation }
 
 // The latest configuration of a chain, counting on round the ring in either direction.
@@ -42,4 +43,16 @@ pub spec fn may_refill(run: Simulation, id: ServerId) -> Bool {
     and is_steady(run, chain - 1)
     and (is_steady(run, chain + 1)
       or every member in latest(run, chain + 1).members { run.down.has(member) })
+}
+
+pub spec fn names(target: Target, chain: Int) -> Bool {
+  match target {
+    :all => true
+    :chain(named) => named == chain
+  }
+}
+
+// None of this chain's windows is open, now or later.
+pub spec fn is_closed(run: Simulation, chain: Chain) -> Bool {
+  every time: Int { not run.windows.is_open(chain, time) }
 }

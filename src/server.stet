@@ -7,7 +7,7 @@ import ./protocol {
   Address, Config, ConfigId, Envelope, Layout, Members, Message, ServerId, Snapshot, to_server,
 }
 import ./replica { Replica }
-import ./watch { Watch, blames }
+import ./watch { Watch, blames, drops_refill }
 
 pub type Server {
   pub readonly id: ServerId,
@@ -60,6 +60,11 @@ pub fn Server.handle(edit self, input: Input) -> List<Envelope> {
   claim if @last_refill is some(id) { input == :refill(id) or old @last_refill == id }
   claim every envelope in result {
     if envelope.message is :freeze(_) { @is_replacing() }
+  }
+
+  // Calling off a refill sends nothing, and a manager that was replacing still counts as such.
+  claim if input is :call_off(_) {
+    result.is_empty() and @is_replacing() == (old self).is_replacing()
   }
 
   claim @is_neighbor_silent == match input {
@@ -268,6 +273,13 @@ fn Server.drive_repair(edit self) -> List<Envelope> {
 
 // Proposes the successor to this server's own chain, once all of its members hold the frozen log.
 fn Server.confirm_copy(edit self, holder: ServerId, id: ConfigId, size: Size) -> List<Envelope> {
+  // A refill that's called off leads to no proposal but the same members, in the same order.
+  claim if old @watch is some(before) and drops_refill(before) and old @replica is some(was) {
+    @replica is some(now) and every entry in now.log[was.log.size..] {
+      entry is :appoint(config) and config.members == before.config.members
+    }
+  }
+
   edit watch = @watch else return []
   edit replica = @replica else return []
   if id != replica.neighbor.id { return [] }

@@ -4,7 +4,7 @@ import ./carrier { Carrier }
 import ./cluster { Ticket }
 import ./commitment { is_latest }
 import ./diagnosis { Finding, Verdict, is_right, is_whole, verdict_on }
-import ./maintenance { latest, may_refill }
+import ./maintenance { is_closed, latest, may_refill, names }
 import ./operator { Refill, call_off_due, is_manager, refill_due }
 import ./protocol { Address, Config, ConfigId, Layout, ServerId }
 import ./scenario { Action, Percent, Scenario, Target }
@@ -45,6 +45,7 @@ pub type Simulation {
 // Runs until the script is over and nothing more is going to change.
 pub fn play(scenario: Scenario, seed: Int) -> Simulation {
   claim never uses Carrier.refill except [Simulation.refill_if_due]
+  claim never uses Windows.open except [Simulation.act]
 
   var simulation = Simulation(scenario, seed)
   simulation.run_until_quiet(quiet_time(scenario.layout))
@@ -137,6 +138,15 @@ pub fn Simulation.step(edit self) {
 }
 
 fn Simulation.act(edit self, action: Action) {
+  // A cancel closes a chain's windows, and only a `refill` line that names the chain opens another.
+  claim every chain in 0..old @carrier.cluster.layout.chains {
+    match action {
+      :cancel(target) if names(target, chain) => is_closed(self, chain)
+      :refill(target, _) if names(target, chain) => true
+      else => is_closed(self, chain) == is_closed(old self, chain)
+    }
+  }
+
   @record(:cue(action))
   match action {
     :assign(circuit, customer) => @carrier.assign(circuit, customer)
@@ -163,6 +173,9 @@ fn Simulation.act(edit self, action: Action) {
 }
 
 fn Simulation.cancel(edit self, target: Target) {
+  // It sends nothing, and changes no server.
+  claim identical(@carrier, old @carrier)
+
   @windows.close(target, @carrier.cluster.layout)
   for chain, config in @carrier.cluster.ledger.official {
     if target.covers(chain) and @refills.has(config.id) { @refills[config.id] = :called_off }

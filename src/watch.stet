@@ -52,6 +52,11 @@ pub spec fn blames(watch: Watch, number: Size) -> Bool {
   watch.peers.get(number) is some(peer) and peer.is_suspect
 }
 
+// Its refill is called off, and it suspects no member.
+pub spec fn drops_refill(watch: Watch) -> Bool {
+  watch.is_refill_called_off and every id in watch.config.members { not blames(watch, id.number) }
+}
+
 pub fn Watch.suspects(self) -> List<ServerId> {
   claim every id: ServerId {
     result.has(id) == (@config.members.has(id) and blames(self, id.number))
@@ -78,6 +83,8 @@ pub fn Watch.replacement(self) -> Members? {
   } {
     result is some(members) and @config.members.is_prefix_of(members)
   }
+
+  claim if drops_refill(self) { result == @config.members }
 
   trusted = @config.members.filter(id => not @peers[id.number].is_suspect)
   if @is_refill_called_off and trusted == @config.members { return @config.members }

@@ -30,9 +30,24 @@ pub fn Windows.open(edit self, target: Target, until: Int, layout: Layout) {
   }
 }
 
+// Those of the first `count` chains that the target names are now closed at every time. Nothing
+// else has changed, not even which chains have had a window.
+spec fn closes(was: Windows, now: Windows, target: Target, count: Int) -> Bool {
+  every chain: Chain {
+    is_named = chain < count and (target == :all or target == :chain(chain))
+    now.has_opened(chain) == was.has_opened(chain) and every time: Int {
+      now.is_open(chain, time) == (was.is_open(chain, time) and not is_named)
+    }
+  }
+}
+
 // Closes every window of the chains that the target names. They still count as having had one.
 pub fn Windows.close(edit self, target: Target, layout: Layout) {
+  claim closes(old self, self, target, layout.chains)
+
   for chain in 0..layout.chains {
+    invariant closes(old self, self, target, chain)
+
     if target.covers(chain) and @ends.has(chain) { @ends[chain] = Int.min_value() }
   }
 }
