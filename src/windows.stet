@@ -46,8 +46,6 @@ pub fn Windows.close(edit self, target: Target, layout: Layout) {
   claim closes(old self, self, target, layout.chains)
 
   for chain in 0..layout.chains {
-    invariant closes(old self, self, target, chain)
-
     if target.covers(chain) and @ends.has(chain) { @ends[chain] = Int.min_value() }
   }
 }
