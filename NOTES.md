@@ -68,7 +68,7 @@
 15. After a `cancel`, no refill of that chain begins until a later `refill` line opens a window for it.
 16. Calling off maintenance never by itself leaves a chain stuck or shorter.
 17. A refill that's called off before its successor is proposed leaves the chain with the members that it
-    had, whichever manager finishes it, unless a manager has suspected one of them since it began.
+    had, whichever manager finishes it, unless its manager has suspected one of them since it began.
 18. With no refill under way, a `cancel` adds no messages. A finished refill stays, and a repair after a
     fault or an alarm goes on as ever.
 

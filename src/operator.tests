@@ -111,6 +111,16 @@ test "a fault or an alarm during a refill is repaired as ever, though the refill
   expect final_b(refill_of_b + "at {each(2045, 2060)} cancel B\n{trouble}") == repaired
 }
 
+test "a suspicion by a head that has been replaced doesn't keep a refill from being called off" {
+  // a2 has taken over from a1, but is down when the alarm comes.
+  alarm = "at 1100 isolate a1 for 5000\nat 2050 crash a2\nat 2050 suspect b3\nat 2050 restart a2\n"
+  expect played(refill_of_b + alarm).timeline.any(step => {
+    step.event.sentence() == "a1 suspects b3, which is in fact up"
+  })
+
+  expect final_b(refill_of_b + alarm + "at 2050 cancel B") == "B.2 [b1 b3]"
+}
+
 test "a new window refills a chain afresh, once the refill that was called off has ended" {
   called_off = refill_of_b + "at 2060 cancel B\n"
   expect final_b(called_off + "at 2060 refill B for 60") == "B.2 [b1 b3]"
