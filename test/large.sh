@@ -28,6 +28,15 @@ awk 'BEGIN {
 [ "$(grep -c 'to refill it$' out)" = 26 ]
 [ "$(grep -c '] works$' out)" = 26 ]
 
+# The same, called off just as the first refills have begun.
+begun=$(awk '/begins to refill/ { print $1; exit }' out)
+echo "at $((begun + 50)) cancel all" >> short
+"$PROGRAM" run short > out
+grep -q 'begins to refill' out
+grep -q 'with .\.2 ' out
+[ "$(grep -c 'works, with only 98 of its 99 members$' out)" = 26 ]
+[ "$(grep -c 'not refilled: its window has closed$' out)" = 26 ]
+
 awk 'BEGIN {
   for (n = 0; n < 30000; n++) print "at", int(n / 10), "assign", n, "customer" n
   print "at 1000 crash b2"

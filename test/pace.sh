@@ -62,4 +62,11 @@ expect_pace "windows and refills" 400 '
     print "at", 800 * i, "refill all for 86400000"
   }'
 
+expect_pace "refills that are called off" 400 '
+  print "chains 2\nmembers 2\nspares 0\nat 0 isolate b2 for 500"
+  for (i = 2; i < n; i++) {
+    print "at", 400 * i, "refill all for 86400000"
+    print "at", 400 * i + 50, "cancel all"
+  }'
+
 exit $status
