@@ -62,3 +62,60 @@ README.md or NOTES.md names each of these, and each could hurt a user. Here SHOR
   and a report piped back in.
 - Size: a whole day took 18 s, `generate --faults 100000` 9 s, a minute of the largest ring 8 s, and
   100,000 writes among 1,000 repairs 5 s.
+
+## 2027-01-09, a second review, of cd8ebfc
+
+No new bug. The code is as it was for the review above, so this looked where that one didn't.
+
+### The bug above is still open, and needs no alarm
+A replaced head's own suspicion sets it off too. Run this with `--seed 749`:
+
+    spares 0
+    at 100 crash b2
+    at 1000 restart b2
+    at 2000 refill B for 50
+    at 2037 isolate b1 for 12
+    at 2037 isolate b3 for 12
+    at 2037 restart a1
+    at 5000 cancel B
+    at 6212 flaky 50% for 400
+    at 6443 isolate a1 for 234
+
+The right answer, by rule 18, is `B.2 [b1 b3 b2] works`, which it prints without the `cancel` line. With that
+line it prints `B.2 [b1 b3] works, with only 2 of its 3 members`. So a cure should be tried on both inputs.
+
+### More for the owner to decide
+README.md or NOTES.md names each of these but the second half of 9. SHORT is as above.
+
+7. **One second of a flaky network can stop the default ring for good, with every server up.**
+   `at 0 flaky 80% for 1000` ends with a chain stuck on 19 of seeds 1 to 200. At 50% it's one, seed 73,
+   which ends STOPPED. A ring of two gets stuck on 3 of them with `at 0 flaky 20% for 60000`.
+8. **One crash during a refill stops a ring of two until that server is back.** Take `chains 2`, SHORT and
+   `at 2060 crash a2`, with the window cut to 500 ms. It's stuck on all of seeds 1 to 200, and on none
+   without the window.
+9. **An alarm can be shown as taken, and then come to nothing.** With `at 100 suspect b2` and
+   `at 101 restart a1`, the timeline says "a1 suspects b2", and B is never repaired. No restart is needed if
+   the manager has already proposed: with `at 100 crash b2` and `at 407 suspect b3`, it says "a1 suspects
+   b3", and B ends as [b1 b3 b4] though b5 is free. Nothing says that either alarm was dropped.
+10. **A long stall reads as good news.** `members 1`, `spares 0`, `at 100 crash b1`,
+    `at 200 assign 100 acme` and `at 600000 restart b1` end with no repairs and HEALTHY. The write waited ten
+    minutes, which only `--writes` shows.
+11. **Cutting a server off "for good" costs minutes.** `chains 26` and `at 100 isolate b2 for 86400000` took
+    178 s, though the timeline has nothing between 435 ms and the end of the day.
+
+### What was tried
+- About 44,000 drawn scenarios, each run bare, with windows, and with cancels. They had networks up to
+  100% flaky, replaced heads that never hear so, rolling reboots of up to 26 chains, storms of alarms, and
+  chains of 31 to 99 members. None panicked, and each working chain's circuits ended with their last
+  customers. On a sample, 20 more seconds changed nothing, and nor did listing the times in reverse.
+- The tickets' promise that old scenarios print what they did. On those same scenarios, the output matched
+  a build of 46a6b36 when there was no `cancel`, and of ada5467 when there was no `refill` either. So did
+  `generate`, on 200 seeds.
+- About 57,000 runs with one reboot, alarm or outage, on chains of up to 99 members. None left a chain stuck
+  or replaced another chain.
+- About 57,000 runs with a forgotten refill and later faults, each with and without a `cancel` between. Three
+  differed, all in the way of the bug above.
+- Long logs with faults: 200,000 writes and then ten minutes of a 90% flaky network took 20 s and 600 MB, and
+  20,000 writes and a repair on 99 members took 7 s.
+- A full or closed output, a closed input, the extreme seeds, and README.md's sample timelines. A lone CR
+  doesn't end a line, so a comment runs on past it, which I didn't count as a bug.
