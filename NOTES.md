@@ -1,17 +1,7 @@
 # Notes
 
 ## Open questions about the spec
-- **How does a frozen chain go back to taking writes when its refill is called off?** Rule 1 forbids
-  thawing it. So we give it a successor with the same members in the same order, as in B.1 [b1 b3] to
-  B.2 [b1 b3]. That takes about as long as finishing the refill would, so `cancel` keeps the members but
-  doesn't shorten a pause that has begun. We do so even if no member has frozen yet, since a freeze may
-  be on its way.
-- **What if the manager has already proposed the fuller chain?** We let that refill finish. The proposal
-  is in the manager's log and may have been committed, so another would break rule 2. Undoing it
-  afterward would stop the chain's writes a second time, and leave it shorter. If the proposal is lost
-  with its manager, the next manager keeps the old members.
-- **What if a member is suspected during a refill that's called off?** We count that as a repair after a
-  fault or an alarm, whichever came first, so it takes in spares as ever, up to `members`.
+None.
 
 ## Questions that the owner has settled
 - **A silent beat counts against nobody.** If a manager has heard from none of the next chain's servers,
@@ -37,6 +27,13 @@
   it has learned of that commit.
 - **The message for an unknown action lists `refill` and `cancel`.** A malformed line of either kind gets
   a message of its own.
+- **A dropped refill ends in a successor with the same members,** in the same order, since rule 1 forbids
+  thawing. So a `cancel` doesn't shorten a pause that has begun. The manager goes on to that successor even
+  if no member has frozen yet, since a freeze may be on its way.
+- **A refill that's already proposed finishes.** The proposal may have been committed, so another would
+  break rule 2. If it's lost with its manager, the next manager keeps the old members.
+- **A suspicion makes a repair of a refill that's called off,** whichever came first. It takes in spares
+  as ever, up to `members`.
 
 ## Rules that must always hold
 1. A frozen server never accepts another write under its old configuration.
