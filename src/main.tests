@@ -29,6 +29,9 @@ const cancel_during_repair_report: [u8] = embed "../test/expected/cancel-during-
 const cancel_after_refill_report: [u8] = embed "../test/expected/cancel-after-refill.out"
 const cancel: [u8] = embed "../scenarios/cancel.txt"
 const cancel_report: [u8] = embed "../test/expected/cancel.out"
+const cancel_after_forgetting_report: [u8] = embed "../test/expected/cancel-after-forgetting.out"
+const cancel_before_forgetting_report: [u8] = embed "../test/expected/cancel-before-forgetting.out"
+const cancel_then_flaky_report: [u8] = embed "../test/expected/cancel-then-flaky.out"
 
 fn with_tool(scene: fn()) { scenarios.run(main, autostart: false, scene) }
 
@@ -278,6 +281,46 @@ test "a refill that has finished stays, but no other follows it" with scenarios 
 test "a frozen chain whose refill is called off takes writes with its old members" with scenarios {
   with_tool(() => {
     expect run_on(cancel, "--writes") == CommandResult { stdout: cancel_report.utf8_lossy() }
+  })
+}
+
+test "a refill that came to nothing costs a later repair no member, whenever it's called off"
+    with scenarios {
+  script = """
+    spares 0
+    at 100 crash b2
+    at 1000 restart b2
+    at 2000 refill B for 40
+    at 2036 isolate b1 for 20
+    at 2036 isolate b3 for 20
+    at 2040 restart a1
+    at 6000 isolate a1 for 1035
+    at 6280 suspect b3
+    """
+  with_tool(() => {
+    expect run_on(script + "\nat 5000 cancel B")
+      == CommandResult { stdout: cancel_after_forgetting_report.utf8_lossy() }
+    expect run_on(script + "\nat 2038 cancel B")
+      == CommandResult { stdout: cancel_before_forgetting_report.utf8_lossy() }
+  })
+}
+
+test "nor does it if a replaced head's own suspicion begins that repair" with scenarios {
+  script = """
+    spares 0
+    at 100 crash b2
+    at 1000 restart b2
+    at 2000 refill B for 50
+    at 2037 isolate b1 for 12
+    at 2037 isolate b3 for 12
+    at 2037 restart a1
+    at 5000 cancel B
+    at 6212 flaky 50% for 400
+    at 6443 isolate a1 for 234
+    """
+  with_tool(() => {
+    expect run_on(script, "--seed 749")
+      == CommandResult { stdout: cancel_then_flaky_report.utf8_lossy() }
   })
 }
 

@@ -203,13 +203,13 @@ test "a chain that wasn't refilled gets just the first reason that's true" {
     and text.contains("2 members\n      not refilled: {reason}\n")
 }
 
-test "a refill that was forgotten still marks the repair that replaces its configuration" {
+test "a refill that came to nothing doesn't mark the repair that replaces its configuration" {
   // The refill's first freeze is lost, and a1 restarts before it can send another.
   forgotten = "at 2035 refill B for 1\nat 2036 isolate b1 for 20\nat 2040 restart a1\n"
   script = "{short_b}at 1000 restart b2\n{forgotten}"
   expect expect_true_report(scenario.parse(script), 1).contains("its window has closed")
   expect expect_true_report(scenario.parse(script + "at 3000 suspect b1"), 1)
-    .contains("with B.2 [b2 b1], to refill it")
+    .contains("with B.2 [b2 b1]\n")
 }
 
 test "a refill that's called off is marked only if its successor had been proposed" {
