@@ -1,7 +1,9 @@
 import random
+import ./onlooker { play_watched }
 import ./protocol { Layout }
 import ./samples {
-  FewFaults, RefillLayout, call_off_a_refill, cancel_scenario, refill_scenario, shorten_all,
+  FewFaults, RefillLayout, call_off_a_refill, cancel_scenario, forgotten_cancel_scenario,
+  refill_scenario, shorten_all,
 }
 import ./scenario { Cue, Scenario }
 import ./simulation
@@ -254,8 +256,9 @@ fn is_window_of(event: Event, chain: Int) -> Bool {
 }
 
 // No refill begins between a cancel and the next window, and one that's called off before its
-// proposal changes no member unless one was suspected.
-fn expect_cancels_obeyed(run: Simulation) {
+// proposal changes no member unless one was suspected, or it came to nothing.
+fn expect_cancels_obeyed(script: Scenario, seed: Int) -> Simulation {
+  (run, futile) = play_watched(script, seed)
   for index, step in run.timeline {
     :refills(_, config) = step.event else continue
     chain = config.id.chain
@@ -270,6 +273,8 @@ fn expect_cancels_obeyed(run: Simulation) {
       step.event is :refills(_, config) and config == replaced
     }) else continue
 
+    if futile.has(begun) { continue }
+
     since = run.timeline[begun..]
     proposed = since.find_where(step => {
       step.event is :proposes(_, config) and config == repair.successor
@@ -281,6 +286,8 @@ fn expect_cancels_obeyed(run: Simulation) {
       expect repair.successor.members == replaced.members
     }
   }
+
+  run
 }
 
 test "whatever fails, a cancel drops its chain's refill, and no other begins without a new window" (
@@ -289,7 +296,15 @@ test "whatever fails, a cancel drops its chain's refill, and no other begins wit
   seed: Int,
 ) {
   set_time_limit(120s)
-  expect_cancels_obeyed(simulation.play(cancel_scenario(layout, faults, seed), seed))
+  _ = expect_cancels_obeyed(cancel_scenario(layout, faults, seed), seed)
+}
+
+test "a cancel holds for a forgotten refill that may yet freeze a member" (
+  layout: RefillLayout,
+  seed: Int,
+) {
+  set_time_limit(120s)
+  _ = expect_cancels_obeyed(forgotten_cancel_scenario(layout, seed), seed)
 }
 
 test "cancels alone leave no chain stuck or shorter, even if all are short" (
@@ -308,8 +323,7 @@ test "cancels alone leave no chain stuck or shorter, even if all are short" (
     start = at
   }
 
-  run = simulation.play(script, seed)
-  expect_cancels_obeyed(run)
+  run = expect_cancels_obeyed(script, seed)
   expect run.verdict() == :healthy
   expect run.carrier.center.acknowledged == run.carrier.center.requested
   for repair in run.carrier.cluster.ledger.repairs[repairs_before..] {
@@ -348,4 +362,19 @@ test "with no window, a cancel changes nothing but its own line of the timeline"
   run = simulation.play(script, seed)
   expect run.timeline.filter(step => step.event is not :cue(:cancel(_))) == plain.timeline
   expect run.carrier.cluster.next_ticket == plain.carrier.cluster.next_ticket
+}
+
+test "calling off a refill that comes to nothing changes nothing but its own line of the timeline" (
+  layout: RefillLayout,
+  seed: Int,
+) {
+  set_time_limit(120s)
+  var script = forgotten_cancel_scenario(layout, seed)
+  called_off = simulation.play(script, seed)
+  script.cues.retain(cue => cue.action is not :cancel(_))
+  (plain, futile) = play_watched(script, seed)
+  first = plain.timeline.find_where(step => step.event is :refills(_, _)) else panic("one begins")
+  if futile.has(first) {
+    expect called_off.timeline.filter(step => step.event is not :cue(:cancel(_))) == plain.timeline
+  }
 }

@@ -1,8 +1,10 @@
 // The proofs stop at the values that the report is given, so this works out its summary afresh,
 // from the script, the timeline and the servers.
+import ./onlooker { play_watched }
 import ./protocol { Config, Layout, ServerId }
 import ./samples {
-  FewFaults, RefillLayout, SmallLayout, cancel_scenario, refill_scenario, rough_scenario,
+  FewFaults, RefillLayout, SmallLayout, cancel_scenario, forgotten_refill_scenario, refill_scenario,
+  rough_scenario,
 }
 import ./scenario { Scenario }
 import ./timeline { Step }
@@ -48,10 +50,11 @@ fn calls_off(step: Step, chain: Int) -> Bool {
   step.event == :cue(:cancel(:all)) or step.event == :cue(:cancel(:chain(chain)))
 }
 
-// A refill of `replaced` began, and wasn't called off before `successor` was proposed.
-fn was_refill(timeline: [Step], replaced: Config, successor: Config) -> Bool {
+// A refill of `replaced` began, didn't come to nothing, and wasn't called off before `successor`
+// was proposed.
+fn was_refill(timeline: [Step], futile: Set<Size>, replaced: Config, successor: Config) -> Bool {
   for index, step in timeline {
-    if step.event is :refills(_, begun) and begun == replaced {
+    if step.event is :refills(_, begun) and begun == replaced and not futile.has(index) {
       for later in timeline[index..] {
         if calls_off(later, replaced.id.chain) { break }
         if later.event is :proposes(_, config) and config == successor { return true }
@@ -125,14 +128,14 @@ fn expected_verdict(run: Simulation, latest: [Config]) -> Text {
 }
 
 fn expect_true_report(script: Scenario, seed: Int) -> Text {
-  run = simulation.play(script, seed)
+  (run, futile) = play_watched(script, seed)
   layout = script.layout
   var latest = List.filled_by(layout.chains, chain => layout.first_config(chain))
   var repairs = List<Text>(), circuits = Map<Size, Text>(), acknowledged = 0
   for step in run.timeline {
     if step.event is :commits(_, config) {
       change = "{manager_letter(config, layout)} replaced {latest[config.id.chain]} with {config}"
-      is_refill = was_refill(run.timeline, latest[config.id.chain], config)
+      is_refill = was_refill(run.timeline, futile, latest[config.id.chain], config)
       purpose = if is_refill { ", to refill it" } else { "" }
       repairs.push("{repairs.size + 1}. at {step.at} ms, {change}{purpose}")
       latest[config.id.chain] = config
@@ -187,6 +190,14 @@ test "the report is true of refills and windows that are called off" (
 ) {
   set_time_limit(120s)
   _ = expect_true_report(cancel_scenario(layout, faults, seed), seed)
+}
+
+test "a forgotten refill marks a later repair only if it hadn't come to nothing" (
+  layout: RefillLayout,
+  seed: Int,
+) {
+  set_time_limit(120s)
+  _ = expect_true_report(forgotten_refill_scenario(layout, seed).0, seed)
 }
 
 const short_b = "members 2\nspares 0\nat 100 crash b2\n"

@@ -120,3 +120,70 @@ pub fn cancel_scenario(layout: RefillLayout, faults: FewFaults, seed: Int) -> Sc
 
   script
 }
+
+fn Scenario.add(edit self, at: Int, take action: Action) { @cues.push(Cue { at, action }) }
+
+// Who begins the script's first refill, and when.
+fn first_refill(script: Scenario, seed: Int) -> (ServerId, Int) {
+  for step in simulation.play(script, seed).timeline {
+    if step.event is :refills(id, _) { return (id, step.at) }
+  }
+
+  panic("no refill begins")
+}
+
+// B's refill often comes to nothing, as its freezes are lost or held up and its manager forgets it.
+// Then a1, which has been replaced, freezes B for a suspicion that the real manager doesn't share.
+// Also returns when the refill begins.
+pub fn forgotten_refill_scenario(layout: RefillLayout, seed: Int) -> (Scenario, Int) {
+  var script = Scenario { layout }, rng = random.new(seed)
+  for id in layout.pool(1)[layout.members - 1..] {
+    script.add(0, :crash(id))
+    script.add(600, :restart(id))
+  }
+
+  script.add(1500, :refill(:chain(1), 50))
+
+  // a1 comes back at one of its beats, so that it acts before it hears that it was replaced.
+  (_, beat) = first_refill(script, seed)
+  back = beat + 50 * [rng.between(1, 12), 40, 40][rng.below(3)]
+  is_replaced_first = rng.below(2) == 0
+  if is_replaced_first {
+    script.add(700, :isolate(a(1), back - 700))
+    script.add(700, :suspect(b(1)))
+  }
+
+  (manager, begun) = first_refill(script, seed)
+  if rng.below(2) == 0 { script.add(begun, :flaky(100, 1)) }
+  for id in layout.pool(1) {
+    script.add(begun + 1, :isolate(id, [10, 300, 520][rng.below(3)]))
+  }
+
+  ways_to_forget: List<Action> = [:restart(manager), :crash(manager), :suspect(manager)]
+  script.add(begun + rng.between(1, 20), ways_to_forget[rng.below(3)])
+  if rng.below(2) == 0 { script.add(begun + 60, :restart(manager)) }
+
+  if not is_replaced_first {
+    // The alarm comes before the new head has joined.
+    script.add(begun + 20, :isolate(a(1), back - begun - 20))
+    commit = simulation.play(script, seed).timeline
+      .first_where(step => { step.event is :commits(_, config) and config.id.chain == 0 })
+
+    if commit is some(step) { script.add(step.at + 1, :suspect(b(1))) }
+  }
+
+  // Another refill may begin, even as a1 comes back.
+  if rng.below(3) == 0 {
+    script.add(max(back - rng.below(200), 2500), :refill(:chain(1), 50))
+  }
+
+  (script, begun)
+}
+
+// The same, called off before or after it's forgotten.
+pub fn forgotten_cancel_scenario(layout: RefillLayout, seed: Int) -> Scenario {
+  var (script, begun) = forgotten_refill_scenario(layout, seed)
+  var rng = random.new(seed)
+  script.add(begun + rng.between(1, [20, 900][rng.below(2)]), :cancel(:chain(1)))
+  script
+}
