@@ -1,7 +1,9 @@
 # Notes
 
 ## Open questions about the spec
-None.
+- **Does a head that steps down without freezing still keep its refill alive?** One that misses its freeze
+  can join its chain's successor further down. It hasn't "crashed, restarted or frozen", but has forgotten
+  the refill just the same, so we count it with those.
 
 ## Questions that the owner has settled
 - **A silent beat counts against nobody.** If a manager has heard from none of the next chain's servers,
@@ -65,9 +67,13 @@ None.
 15. After a `cancel`, no refill of that chain begins until a later `refill` line opens a window for it.
 16. Calling off maintenance never by itself leaves a chain stuck or shorter.
 17. A refill that's called off before its successor is proposed leaves the chain with the members that it
-    had, whichever manager finishes it, unless its manager has suspected one of them since it began.
+    had, whichever manager finishes it, unless its manager has suspected one of them since it began,
+    or it comes to nothing.
 18. With no refill under way, a `cancel` adds no messages. A finished refill stays, and a repair after a
-    fault or an alarm goes on as ever.
+    fault or an alarm goes on as ever. If the chain has no open window either, it changes no later repair.
+19. A refill has *come to nothing* once every head that began it has crashed, restarted or frozen, none of
+    its messages is still in flight, and no member is frozen. It then has no bearing on a later repair,
+    whether it was called off before, after or never.
 
 ## Other rules that a user would notice
 - A circuit is stored on the chain whose index is its number modulo the number of chains, A being 0.
@@ -93,9 +99,8 @@ None.
 - A run goes on past its script until nothing has changed for about two seconds (four with the longest
   chains). The verdict is on that final state, so it leaves out a stall that a restart cured.
 - A manager that restarts or is frozen forgets a refill, as it does a suspicion.
-- The repair order says "to refill it" of any configuration whose refill had begun, even if that was
-  forgotten and a fault replaced it later. It doesn't if the refill was called off before that
-  successor was proposed.
+- The repair order says "to refill it" of any configuration whose refill had begun, even if a suspicion
+  followed. It doesn't if the refill came to nothing, or was called off before that successor was proposed.
 - A refill that's called off stays so, even if a new window opens before the chain works again. The
   chain may then be refilled afresh.
 - A `cancel` reaches a manager that's cut off, as an alarm does. One that restarts or takes over is told

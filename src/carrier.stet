@@ -87,6 +87,12 @@ pub fn Carrier.call_off(edit self, manager: ServerId, config: ConfigId) {
   proof circuits_follow(@cluster, @center)
 }
 
+pub fn Carrier.forget_refill(edit self, head: ServerId, config: ConfigId) {
+  @cluster.forget_refill(head, config)
+  proof history_goes_on(old @cluster, @cluster, @center.requests)
+  proof circuits_follow(@cluster, @center)
+}
+
 pub fn Carrier.restart(edit self, id: ServerId) {
   @cluster.restart(id)
   proof history_goes_on(old @cluster, @cluster, @center.requests)

@@ -140,6 +140,10 @@ pub fn Cluster.call_off(edit self, manager: ServerId, config: ConfigId) {
   @run(manager, :call_off(config))
 }
 
+pub fn Cluster.forget_refill(edit self, head: ServerId, config: ConfigId) {
+  @run(head, :forget_refill(config))
+}
+
 pub fn Cluster.restart(edit self, id: ServerId) { @run(id, :restart) }
 
 fn Cluster.run(edit self, id: ServerId, input: Input) {

@@ -2,14 +2,10 @@
 //
 // A refill freezes a chain that works. So the chain before it has to be able to commit the
 // successor, and the chain after it mustn't need a repair meanwhile.
-//
-// The operator also remembers which refills have been called off, since a manager may forget.
 import ./diagnosis { is_working, manager_of }
 import ./maintenance { has_ready_spare, latest, may_refill }
 import ./protocol { Config, ConfigId, ServerId }
 import ./simulation { Simulation, works }
-
-pub type Refill = wanted | called_off
 
 // The configuration that this server should begin to refill, if its beat is next.
 pub fn refill_due(run: Simulation, id: ServerId) -> Config? {
@@ -48,7 +44,7 @@ pub fn call_off_due(run: Simulation, id: ServerId) -> ConfigId? {
   if not is_manager(run, id) { return none }
 
   config = run.carrier.cluster.ledger.official[run.carrier.cluster.layout.next(id.chain)]
-  if run.refills.get(config.id) == :called_off { config.id } else { none }
+  if run.refills.get(config.id) is some(refill) and refill.is_dropped() { config.id } else { none }
 }
 
 // No other head can have a proposal committed.

@@ -52,6 +52,8 @@ pub data Envelope { to: Address, message: Message }
 
 pub fn ConfigId.successor(self) -> ConfigId { ConfigId { chain: @chain, epoch: @epoch + 1 } }
 
+pub fn ConfigId.predecessor(self) -> ConfigId { ConfigId { chain: @chain, epoch: @epoch - 1 } }
+
 pub fn to_server(id: ServerId, take message: Message) -> Envelope {
   Envelope { to: :server(id), message }
 }

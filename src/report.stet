@@ -1,6 +1,6 @@
 // The text that a run prints.
 import ./diagnosis { Finding, Standing, Verdict, manager_of }
-import ./protocol { Chain, Config, ConfigId, chain_name, server_names }
+import ./protocol { Config, chain_name, server_names }
 import ./simulation { Simulation }
 
 pub fn report(run: Simulation, shows_writes: Bool) -> Text {
@@ -30,34 +30,18 @@ fn timeline_lines(run: Simulation, shows_writes: Bool) -> List<Text> {
   steps.map(step => "{"{step.at}".pad_start(width)} ms  {step.event.sentence()}")
 }
 
-// The ledger is proved to hold the repairs, so the timeline is asked only for their times and
-// for which were refills.
+// The ledger is proved to hold the repairs, so the timeline is asked only for their times.
 fn repair_lines(run: Simulation) -> List<Text> {
   times = run.timeline.filter_map(step => if step.event is :commits(_, _) { step.at } else { none })
-  refills = proposed_refills(run)
   var lines = List<Text>()
   for index, repair in run.carrier.cluster.ledger.repairs {
     change = "{chain_name(repair.by.chain)} replaced {repair.replaced} with {repair.successor}"
-    purpose = if refills.has(repair.successor) { ", to refill it" } else { "" }
+    is_refill = run.refills.get(repair.replaced.id)?.marks(repair.successor) else false
+    purpose = if is_refill { ", to refill it" } else { "" }
     lines.push("{index + 1}. at {times[index]} ms, {change}{purpose}")
   }
 
   lines
-}
-
-// The successors that were proposed once a refill had begun, and before it was called off.
-fn proposed_refills(run: Simulation) -> Set<Config> {
-  var awaited = Map<Chain, ConfigId>(), proposed = Set<Config>()
-  for step in run.timeline {
-    match step.event {
-      :refills(_, config) => awaited[config.id.chain] = config.id.successor()
-      :cue(:cancel(target)) => awaited.retain((chain, _) => not target.covers(chain))
-      :proposes(_, config) if awaited.get(config.id.chain) == config.id => proposed.add(config)
-      else => {}
-    }
-  }
-
-  proposed
 }
 
 fn chain_lines(run: Simulation, finding: Finding, findings: [Finding]) -> List<Text> {

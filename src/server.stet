@@ -28,10 +28,11 @@ pub type Server {
 
 pub type Input =
   | message(from: Address, Message)
-  | beat                 // Its timer has fired.
-  | suspicion(ServerId)  // Its failure detector blames a member of the next chain.
-  | refill(ConfigId)     // The operator wants this configuration of the next chain replaced.
-  | call_off(ConfigId)   // The operator no longer wants members added to it.
+  | beat                     // Its timer has fired.
+  | suspicion(ServerId)      // Its failure detector blames a member of the next chain.
+  | refill(ConfigId)         // The operator wants this configuration of the next chain replaced.
+  | call_off(ConfigId)       // The operator no longer wants members added to it.
+  | forget_refill(ConfigId)  // Its refill came to nothing, so calling that off no longer counts.
   | restart
 
 pub fn Server.new(id: ServerId, layout: Layout) -> Server {
@@ -62,8 +63,9 @@ pub fn Server.handle(edit self, input: Input) -> List<Envelope> {
     if envelope.message is :freeze(_) { @is_replacing() }
   }
 
-  // Calling off a refill sends nothing, and a manager that was replacing still counts as such.
-  claim if input is :call_off(_) {
+  // Calling off or forgetting a refill sends nothing, and a manager that was replacing still counts
+  // as such.
+  claim if input is :call_off(_) | :forget_refill(_) {
     result.is_empty() and @is_replacing() == (old self).is_replacing()
   }
 
@@ -96,6 +98,10 @@ pub fn Server.handle(edit self, input: Input) -> List<Envelope> {
     // this server still counts as replacing, which keeps the operator from freezing its chain too.
     :call_off(id) => {
       if edit @watch is some(watch) and watch.config.id == id { watch.is_refill_called_off = true }
+      []
+    }
+    :forget_refill(id) => {
+      if edit @watch is some(watch) and watch.config.id == id { watch.is_refill_called_off = false }
       []
     }
     :restart => {

@@ -197,9 +197,13 @@ test "a refill that's called off goes on to a successor with the same members" {
   expect head.proposal_once_copied() == config_of(1, 2, [1, 3])
 }
 
-test "a refill goes ahead if another was called off, or it has been ordered again" {
+test "a cancel doesn't count if it's another's, or the refill is ordered again or forgotten" {
   var head = head_in_refill()
-  orders: List<Input> = each([:call_off(first.id)], [:call_off(short.id), :refill(short.id)])
+  orders: List<Input> = each(
+    [:call_off(first.id)],
+    [:call_off(short.id), :refill(short.id)],
+    [:call_off(short.id), :forget_refill(short.id)],
+  )
   for order in orders { _ = head.handle(order) }
   expect head.proposal_once_copied() == config_of(1, 2, [1, 3, 2])
 }

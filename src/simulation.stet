@@ -3,10 +3,11 @@ import random
 import ./carrier { Carrier }
 import ./cluster { Ticket }
 import ./commitment { is_latest }
-import ./diagnosis { Finding, Verdict, is_right, is_whole, verdict_on }
+import ./diagnosis { Finding, Verdict, is_right, is_whole, manager_of, verdict_on }
 import ./maintenance { is_closed, latest, may_refill, names }
-import ./operator { Refill, call_off_due, is_manager, refill_due }
+import ./operator { call_off_due, is_manager, refill_due }
 import ./protocol { Address, Config, ConfigId, Layout, ServerId }
+import ./refill { Refill }
 import ./scenario { Action, Percent, Scenario, Target }
 import ./timeline { Event, Step, events_since, glance_at }
 import ./watch { patience }
@@ -30,7 +31,7 @@ pub type Simulation {
   pub readonly timeline: List<Step> = [],
   pub readonly now: Int = 0,
   pub readonly windows: Windows = Windows(),
-  // Each refill that has begun, unless a suspicion has since made a repair of it.
+  // Each refill that has begun, by the configuration that it replaces, unless it came to nothing.
   pub readonly refills: Map<ConfigId, Refill> = Map(),
   pub readonly isolated_until: Map<ServerId, Int> = Map(),
   flaky_spells: List<FlakySpell> = [],
@@ -128,6 +129,7 @@ fn Simulation.run_until_quiet(edit self, quiet: Int) {
 pub fn Simulation.step(edit self) {
   next = @agenda.pop(comes_first) else panic("there's always another beat")
   @now = next.at
+  first_new = @first_unsent
   match next.happening {
     :cue(action) => @act(action)
     :arrival(ticket) => @arrive(ticket)
@@ -135,6 +137,7 @@ pub fn Simulation.step(edit self) {
   }
 
   @send_new_messages()
+  if next.happening is :beat(:server(id)) { @note_freezes(id, first_new) }
 }
 
 fn Simulation.act(edit self, action: Action) {
@@ -178,7 +181,7 @@ fn Simulation.cancel(edit self, target: Target) {
 
   @windows.close(target, @carrier.cluster.layout)
   for chain, config in @carrier.cluster.ledger.official {
-    if target.covers(chain) and @refills.has(config.id) { @refills[config.id] = :called_off }
+    if target.covers(chain) and edit @refills.get(config.id) is some(refill) { refill.call_off() }
   }
 }
 
@@ -213,13 +216,41 @@ fn Simulation.refill_if_due(edit self, id: ServerId) {
   }
 
   config = refill_due(self, id) else return
+  @forget_futile_refill(config.id)
   @carrier.refill(id, config.id)
-  @refills[config.id] = :wanted
+  @refills.get_or_insert(config.id, Refill()).begin()
   @record(:refills(id, config))
 }
 
+// A head sends its freezes at its beats.
+fn Simulation.note_freezes(edit self, id: ServerId, first_new: Ticket) {
+  if @carrier.cluster.servers[id].last_refill is some(config)
+      and edit @refills.get(config) is some(refill) {
+    refill.note_freezes(@carrier.cluster, first_new)
+  }
+}
+
+// A refill that has come to nothing stays so, and makes no difference until a member freezes or
+// another refill begins. So it's enough to call this just before those.
+fn Simulation.forget_futile_refill(edit self, id: ConfigId) {
+  refill = @refills.get(id) else return
+  config = @carrier.cluster.ledger.official[id.chain]
+  if config.id != id or not refill.has_come_to_nothing(config, @carrier.cluster, @down) { return }
+
+  @refills.swap_remove(id)
+  layout = @carrier.cluster.layout
+  for head in layout.pool(manager_of(id.chain, layout.chains)) {
+    if not @down.has(head) and @carrier.cluster.servers[head].watch?.is_refill_called_off == true {
+      @carrier.forget_refill(head, id)
+    }
+  }
+}
+
 fn Simulation.arrive(edit self, ticket: Ticket) {
-  to = @carrier.cluster.in_flight[ticket].envelope.to
+  envelope = @carrier.cluster.in_flight[ticket].envelope
+  to = envelope.to
+  if envelope.message is :freeze(config) { @forget_futile_refill(config) }
+
   match to {
     :server(id) if @down.has(id) or @is_isolated(to) => @carrier.lose(ticket)
     :server(id) => @observe(id, (edit carrier) => carrier.deliver(ticket))
@@ -244,6 +275,11 @@ fn Simulation.observe(edit self, id: ServerId, give_input: fn(edit Carrier)) {
   give_input(edit @carrier)
   for event in events_since(before, @carrier.cluster.servers[id], @down) {
     if event is :suspects(_, _, _) { @give_way_to_repair(id) }
+    if event is :proposes(_, successor)
+        and edit @refills.get(successor.id.predecessor()) is some(refill) {
+      refill.note_proposal(successor)
+    }
+
     @record(event)
   }
 
@@ -254,10 +290,11 @@ fn Simulation.observe(edit self, id: ServerId, give_input: fn(edit Carrier)) {
   }
 }
 
-// A repair after a fault or an alarm can't be called off, even if it began as a refill.
 fn Simulation.give_way_to_repair(edit self, id: ServerId) {
-  if is_manager(self, id) and @carrier.cluster.servers[id].watch is some(watch) {
-    @refills.swap_remove(watch.config.id)
+  if is_manager(self, id)
+      and @carrier.cluster.servers[id].watch is some(watch)
+      and edit @refills.get(watch.config.id) is some(refill) {
+    refill.become_repair()
   }
 }
 

@@ -1,9 +1,11 @@
 import ./generator
 import ./center { Center, Submission }
 import ./cluster { Packet }
+import ./onlooker { Onlooker }
 import ./protocol { Chain, ConfigId, Envelope, Write, to_server }
 import ./samples {
-  FewFaults, RefillLayout, SmallLayout, a, b, cancel_scenario, refill_scenario, rough_scenario,
+  FewFaults, RefillLayout, SmallLayout, a, b, cancel_scenario, forgotten_cancel_scenario,
+  refill_scenario, rough_scenario,
 }
 import ./scenario { Cue }
 import ./server { Input, Server }
@@ -264,7 +266,7 @@ fn Tally.count(edit self, server: Server, input: Input) {
       @heard_since_beat = Set<Chain>()
     }
     :suspicion(id) => @suspects.add(id)
-    :message(:center, _) | :refill(_) | :call_off(_) | :restart => {}
+    :message(:center, _) | :refill(_) | :call_off(_) | :forget_refill(_) | :restart => {}
   }
 }
 
@@ -285,6 +287,8 @@ type Shadow {
   refills: List<Step> = [],
   // For each refill that no suspicion has followed, how many cues were played before it began.
   begun_after: Map<ConfigId, Size> = Map(),
+  onlooker: Onlooker = Onlooker(),
+  futile: Set<ConfigId> = Set(),  // Their refills have come to nothing, but no head has been told.
 }
 
 data Deadline { sent_at: Int, max_delay: Int, is_alone: Bool }
@@ -342,6 +346,22 @@ fn Shadow.give(edit self, id: ServerId, input: Input) -> List<Packet> {
 
   @note_progress(id, input)
   mail.map(envelope => Packet { from: :server(id), envelope })
+}
+
+// The heads are told that a refill came to nothing when the next freeze arrives, or the next refill
+// begins.
+fn Shadow.forget_if_futile(edit self, config: ConfigId) {
+  if not @futile.has(config) { return }
+
+  @futile.swap_remove(config)
+  @begun_after.swap_remove(config)
+  for id in @servers.keys() {
+    if id.chain == @beside(config.chain, -1).id.chain
+        and not @is_down(id)
+        and @servers[id].watch?.is_refill_called_off == true {
+      expect @servers[id].handle(:forget_refill(config)).is_empty()
+    }
+  }
 }
 
 // Keeps up with what has been committed, and with whether this server is replacing the next chain.
@@ -433,6 +453,8 @@ fn Shadow.arrive(edit self, ticket: Ticket, packet: Packet) -> List<Packet> {
   @fates.max_delay = max(@fates.max_delay, delay)
 
   Envelope { to, message } = packet.envelope
+  if message is :freeze(config) { @forget_if_futile(config) }
+
   match to {
     :center => from_center(@center.receive(message))
     :server(id) => if @is_cut_off(to) { [] } else { @give(id, :message(packet.from, message)) }
@@ -447,6 +469,7 @@ fn Shadow.beat(edit self, node: Address) -> List<Packet> {
     :server(id) => {
       next = copy @beside(id.chain, 1)
       if @latest[id.chain].members[0] == id and @may_refill(next) {
+        @forget_if_futile(next.id)
         @refills.push(Step { at: @now, event: :refills(id, next) })
         @begun_after[next.id] = @played
         expect @give(id, :refill(next.id)).is_empty()
@@ -496,6 +519,7 @@ fn Shadow.follow_step(edit self, edit run: Simulation) {
 
   first_new = run.carrier.cluster.next_ticket
   run.step()
+  @futile.extend(@onlooker.follow(run))
   var carried = List<(Ticket, Packet)>()
   for ticket in first_new..run.carrier.cluster.next_ticket {
     if run.carrier.cluster.in_flight.get(ticket) is some(packet) { carried.push((ticket, packet)) }
@@ -554,6 +578,14 @@ test "a cancel closes just its windows, tells just its managers, and adds no mes
 ) {
   set_time_limit(120s)
   _ = shadowed(cancel_scenario(layout, faults, seed), seed)
+}
+
+test "a cancel is forgotten exactly if its refill comes to nothing" (
+  layout: RefillLayout,
+  seed: Int,
+) {
+  set_time_limit(120s)
+  _ = shadowed(forgotten_cancel_scenario(layout, seed), seed)
 }
 
 test "a manager that missed a commit is replacing until it learns of it or restarts" {

@@ -85,11 +85,9 @@ fn Reader.new(run: Simulation) -> Reader {
   reader
 }
 
-fn predecessor(id: ConfigId) -> ConfigId { ConfigId { ..id, epoch: id.epoch - 1 } }
-
 fn Reader.has_held_copy(self, holder: ServerId, config: Config) -> Bool {
   @copies.any(((id, copied, size)) => {
-    id == holder and copied == predecessor(config.id) and size >= config.inherited
+    id == holder and copied == config.id.predecessor() and size >= config.inherited
   })
 }
 
@@ -150,8 +148,8 @@ fn Reader.read(edit self, step: Step, cluster: Cluster) {
       @copies.push((id, config, size))
     }
     :proposes(id, config) => {
-      @expect_manager(id, predecessor(config.id), cluster.layout)
-      expect @frozen.has((predecessor(config.id), config.inherited))
+      @expect_manager(id, config.id.predecessor(), cluster.layout)
+      expect @frozen.has((config.id.predecessor(), config.inherited))
 
       // A deposed head may hear from a server that has gone on to a later copy.
       expect @configs.has(config.id) or config.members.all(member => @has_held_copy(member, config))
