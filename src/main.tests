@@ -32,6 +32,7 @@ const cancel_report: [u8] = embed "../test/expected/cancel.out"
 const cancel_after_forgetting_report: [u8] = embed "../test/expected/cancel-after-forgetting.out"
 const cancel_before_forgetting_report: [u8] = embed "../test/expected/cancel-before-forgetting.out"
 const cancel_then_flaky_report: [u8] = embed "../test/expected/cancel-then-flaky.out"
+const never_told_report: [u8] = embed "../test/expected/never-told.out"
 
 fn with_tool(scene: fn()) { scenarios.run(main, autostart: false, scene) }
 
@@ -52,6 +53,13 @@ test "a ring that's stuck, wholly or in part, says why and exits with 1" with sc
       == CommandResult { exit_code: 1, stdout: stuck_ring_report.utf8_lossy() }
     expect run_on(lost_chain)
       == CommandResult { exit_code: 1, stdout: lost_chain_report.utf8_lossy() }
+  })
+}
+
+test "a chain whose repair was committed isn't said to be waiting for that" with scenarios {
+  with_tool(() => {
+    expect run_on("members 1\nspares 0\nat 9 suspect b1\nat 122 crash a1\n", "--seed 2741")
+      == CommandResult { exit_code: 1, stdout: never_told_report.utf8_lossy() }
   })
 }
 
