@@ -29,6 +29,13 @@ pub spec fn is_whole(config: Config, servers: Map<ServerId, Server>, down: Set<S
   }
 }
 
+// Every member is up, and none has joined this configuration.
+spec fn is_untold(config: Config, servers: Map<ServerId, Server>, down: Set<ServerId>) -> Bool {
+  every id in config.members {
+    not down.has(id) and servers.get(id) is some(server) and server.replica?.config.id != config.id
+  }
+}
+
 // The finding's condition is true of its configuration, whose manager is `manager`.
 pub spec fn is_right(
   finding: Finding,
@@ -41,7 +48,10 @@ pub spec fn is_right(
   match finding.condition {
     :working => works
     :repairable => not works and has_survivor and is_whole(manager, servers, down)
-    :waiting => not works and has_survivor and not is_whole(manager, servers, down)
+    :waiting => not works
+      and has_survivor
+      and not is_whole(manager, servers, down)
+      and not is_untold(finding.config, servers, down)
     :lost => not has_survivor
   }
 }

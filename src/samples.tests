@@ -187,3 +187,17 @@ pub fn forgotten_cancel_scenario(layout: RefillLayout, seed: Int) -> Scenario {
   script.add(begun + rng.between(1, [20, 900][rng.below(2)]), :cancel(:chain(1)))
   script
 }
+
+// All of A crashes just after it has committed B's repair, and one of B's servers may too.
+pub fn lost_commit_scenario(layout: SmallLayout, seed: Int) -> Scenario {
+  var script = Scenario { layout }, rng = random.new(seed)
+  script.add(0, :suspect(b(1)))
+  commit = simulation.play(script, seed).timeline.first_where(step => step.event is :commits(_, _))
+  at = commit?.at else panic("B is repaired")
+  for id in layout.pool(0) { script.add(at + rng.between(1, 20), :crash(id)) }
+  if rng.below(3) == 0 {
+    script.add(at + 1, :crash(b(rng.between(1, layout.members))))
+  }
+
+  script
+}

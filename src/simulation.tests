@@ -5,7 +5,7 @@ import ./onlooker { Onlooker }
 import ./protocol { Chain, ConfigId, Envelope, Write, to_server }
 import ./samples {
   FewFaults, RefillLayout, SmallLayout, a, b, cancel_scenario, forgotten_cancel_scenario,
-  refill_scenario, rough_scenario,
+  lost_commit_scenario, refill_scenario, rough_scenario,
 }
 import ./scenario { Cue }
 import ./server { Input, Server }
@@ -125,6 +125,7 @@ fn expect_sound_ending(script: Scenario, seed: Int) -> diagnosis.Verdict {
     // A chain with no member down or frozen needs no repair, but only word of its last one.
     if finding.members.all(member => member.standing is :serving | :unaware) {
       expect finding.condition == :working or not is_known(run, finding.config)
+      expect finding.condition != :waiting
     }
   }
 
@@ -199,6 +200,14 @@ test "faults at the moment of a commit leave no repair half done" (seed: Int) {
     layout = Layout { chains: rng.between(2, 3), members: rng.between(2, 4), spares: 1 }
     _ = expect_sound_ending(strike_at_commit(layout, seed, edit rng), seed)
   }
+}
+
+test "a chain whose manager's chain is lost at a commit gets a true reason" (
+  layout: SmallLayout,
+  seed: Int,
+) {
+  set_time_limit(120s)
+  _ = expect_sound_ending(lost_commit_scenario(layout, seed), seed)
 }
 
 test "cutting off any one server leaves no chain stuck, and replaces no chain but its own" (
