@@ -74,6 +74,7 @@
 19. A refill has *come to nothing* once every head that began it has crashed, restarted or frozen, none of
     its messages is still in flight, and no member is frozen. It then has no bearing on a later repair,
     whether it was called off before, after or never.
+20. A stuck chain's reason is true of the run.
 
 ## Other rules that a user would notice
 - A circuit is stored on the chain whose index is its number modulo the number of chains, A being 0.

@@ -47,6 +47,11 @@ pub type Cluster {
     every id, was in old @servers { @servers.get(id) is some(now) and keeps_freeze(was, now) }
   }
 
+  // A chain's first members don't have to be told of it.
+  claim every id, server in @servers {
+    if id.number < @layout.members { server.replica is not none }
+  }
+
   // A log holds only writes that were sent, and none twice, however often they're retried.
   claim stores_writes_once(@servers, @sent)
 

@@ -1,5 +1,6 @@
 // What it means for a configuration to be committed, in terms of the real servers' logs, and the
 // proof that the ledger has just those.
+import ./cluster { Cluster }
 import ./conduct { agree, may_step }
 import ./history {
   History, commits, extends, hands_over, is_official, is_sound, official_is_grounded,
@@ -265,6 +266,26 @@ pub proof fn step_keeps_ledger(
   } by {
     if not is_official(history, config) {
       commit_is_known(history, later, before[id], after[id], input, config)
+    }
+  }
+}
+
+// A chain's first members start in it, so a member that hasn't joined is one of a successor.
+pub proof fn unjoined_is_repaired(cluster: Cluster, config: Config, id: ServerId) {
+  require is_latest(cluster.layout, cluster.servers, config), config.members.has(id)
+  require config.id.chain < cluster.layout.chains
+  require cluster.servers.get(id) is some(server) and server.replica?.config.id != config.id
+  claim any repair in cluster.ledger.repairs { repair.successor == config }
+
+  if config.id.epoch == 0 {
+    first = cluster.layout.first_config(config.id.chain)
+    prove is_committed(cluster.layout, cluster.servers, first)
+    prove config == first
+    prove id.chain == config.id.chain and id.number < cluster.layout.members
+    if cluster.servers[id].replica is some(replica) {
+      prove is_in_use(cluster.servers, cluster.sent, replica.config)
+      prove is_committed(cluster.layout, cluster.servers, replica.config)
+      prove replica.config.id.chain == config.id.chain
     }
   }
 }

@@ -14,6 +14,7 @@ pub type Condition =
   | working
   | repairable  // A run never ends like this, since the repair would have been made.
   | waiting     // Its manager's chain is broken too, so can't commit a replacement.
+  | untold      // Its manager's chain committed it, but broke before any member heard so.
   | lost        // No member is up, so there's no log to copy.
 
 pub data Finding { config: Config, members: List<Member>, condition: Condition }
@@ -30,7 +31,7 @@ pub spec fn is_whole(config: Config, servers: Map<ServerId, Server>, down: Set<S
 }
 
 // Every member is up, and none has joined this configuration.
-spec fn is_untold(config: Config, servers: Map<ServerId, Server>, down: Set<ServerId>) -> Bool {
+pub spec fn is_untold(config: Config, servers: Map<ServerId, Server>, down: Set<ServerId>) -> Bool {
   every id in config.members {
     not down.has(id) and servers.get(id) is some(server) and server.replica?.config.id != config.id
   }
@@ -52,6 +53,7 @@ pub spec fn is_right(
       and has_survivor
       and not is_whole(manager, servers, down)
       and not is_untold(finding.config, servers, down)
+    :untold => is_untold(finding.config, servers, down) and not is_whole(manager, servers, down)
     :lost => not has_survivor
   }
 }
@@ -68,6 +70,10 @@ pub fn examine(
   }
 
   claim every chain, finding in result { finding.config == official[chain] }
+  claim every finding in result {
+    if finding.condition == :untold { is_untold(finding.config, servers, down) }
+  }
+
   claim every chain, manager in official {
     is_right(result[(chain + 1) % official.size], manager, servers, down)
   }
@@ -105,7 +111,8 @@ fn standing_of(server: Server, config: Config, is_down: Bool) -> Standing {
 fn condition_of(members: [Member], managers: [Member]) -> Condition {
   if can_commit(members) { return :working }
   if members.all(member => member.standing == :down) { return :lost }
-  if can_commit(managers) { :repairable } else { :waiting }
+  if can_commit(managers) { return :repairable }
+  if members.all(member => member.standing == :unaware) { :untold } else { :waiting }
 }
 
 // An entry has to pass through every member.

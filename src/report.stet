@@ -50,6 +50,7 @@ fn chain_lines(run: Simulation, finding: Finding, findings: [Finding]) -> List<T
   obstacle = match finding.condition {
     :working => return working_lines(run, finding.config, findings)
     :waiting => "only chain {manager} can authorize its repair, and {manager} is broken too"
+    :untold => "chain {manager} committed its repair, but broke before the new members heard of it"
     :lost => "no member is up, so there's no log to copy"
     :repairable => panic("the run ended before a repair that could be made")
   }

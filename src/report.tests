@@ -3,8 +3,8 @@
 import ./onlooker { play_watched }
 import ./protocol { Config, Layout, ServerId }
 import ./samples {
-  FewFaults, RefillLayout, SmallLayout, cancel_scenario, forgotten_refill_scenario, refill_scenario,
-  rough_scenario,
+  FewFaults, RefillLayout, SmallLayout, cancel_scenario, forgotten_refill_scenario,
+  lost_commit_scenario, refill_scenario, rough_scenario,
 }
 import ./scenario { Scenario }
 import ./timeline { Step }
@@ -102,6 +102,8 @@ fn expected_chain(run: Simulation, config: Config, latest: [Config]) -> List<Tex
   var lines: List<Text> = [
     if config.members.all(id => run.down.has(id)) {
       "{config} is stuck: no member is up, so there's no log to copy"
+    } else if config.members.all(id => label_of(run, id, config) == "never told of it") {
+      "{config} is stuck: chain {manager} committed its repair, but broke before the new members heard of it"
     } else {
       "{config} is stuck: only chain {manager} can authorize its repair, and {manager} is broken too"
     },
@@ -198,6 +200,14 @@ test "a forgotten refill marks a later repair only if it hadn't come to nothing"
 ) {
   set_time_limit(120s)
   _ = expect_true_report(forgotten_refill_scenario(layout, seed).0, seed)
+}
+
+test "the report says why a chain is stuck if the one before it is lost at the commit" (
+  layout: SmallLayout,
+  seed: Int,
+) {
+  set_time_limit(120s)
+  _ = expect_true_report(lost_commit_scenario(layout, seed), seed)
 }
 
 const short_b = "members 2\nspares 0\nat 100 crash b2\n"

@@ -2,7 +2,7 @@
 import random
 import ./carrier { Carrier }
 import ./cluster { Ticket }
-import ./commitment { is_latest }
+import ./commitment { is_latest, unjoined_is_repaired }
 import ./diagnosis { Finding, Verdict, is_right, is_whole, manager_of, verdict_on }
 import ./maintenance { is_closed, latest, may_refill, names }
 import ./operator { call_off_due, is_manager, refill_due }
@@ -64,6 +64,17 @@ pub fn Simulation.findings(self) -> List<Finding> {
         @carrier.cluster.servers,
         @down,
       )
+  }
+
+  // A chain that's said not to have heard of its repair has one in the repair order.
+  claim every finding in result {
+    if finding.condition == :untold {
+      any repair in @carrier.cluster.ledger.repairs { repair.successor == finding.config }
+    }
+  } by {
+    if finding.condition == :untold {
+      unjoined_is_repaired(@carrier.cluster, finding.config, finding.config.members[0])
+    }
   }
 
   diagnosis.examine(@carrier.cluster.ledger.official, @carrier.cluster.servers, @down)

@@ -127,6 +127,13 @@ fn expect_sound_ending(script: Scenario, seed: Int) -> diagnosis.Verdict {
       expect finding.condition == :working or not is_known(run, finding.config)
       expect finding.condition != :waiting
     }
+
+    if finding.condition == :untold {
+      expect run.repairs().has("{finding.config}")
+      expect not run.timeline.any(
+        step => step.event is :joins(_, id, _) and id == finding.config.id
+      )
+    }
   }
 
   expect_final(edit run)
