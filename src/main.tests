@@ -33,6 +33,8 @@ const cancel_after_forgetting_report: [u8] = embed "../test/expected/cancel-afte
 const cancel_before_forgetting_report: [u8] = embed "../test/expected/cancel-before-forgetting.out"
 const cancel_then_flaky_report: [u8] = embed "../test/expected/cancel-then-flaky.out"
 const never_told_report: [u8] = embed "../test/expected/never-told.out"
+const long_wait_report: [u8] = embed "../test/expected/long-wait.out"
+const wait_of_a_second_report: [u8] = embed "../test/expected/wait-of-a-second.out"
 
 fn with_tool(scene: fn()) { scenarios.run(main, autostart: false, scene) }
 
@@ -95,6 +97,20 @@ test "a chain that works with too few members says so, and is still healthy" wit
 
     alone = run_on("spares 0\nat 100 crash b2\nat 100 crash b3\n")
     expect alone.stdout.contains("\n  B.1 [b1] works, with only 1 of its 3 members\n")
+  })
+}
+
+test "a write that waited a second or more is in the summary, and the ring is still healthy"
+    with scenarios {
+  outage = "members 1\nspares 0\nat 100 crash b1\n"
+  with_tool(() => {
+    expect run_on(outage + "at 200 assign 100 acme\nat 600000 restart b1\n")
+      == CommandResult { stdout: long_wait_report.utf8_lossy() }
+    expect run_on(outage + "at 410 assign 100 acme\nat 1380 restart b1\n", "--writes")
+      == CommandResult { stdout: wait_of_a_second_report.utf8_lossy() }
+
+    just_under = run_on(outage + "at 411 assign 100 acme\nat 1380 restart b1\n", "--writes").stdout
+    expect just_under.contains("1410 ms  B.0 acknowledges") and not just_under.contains("Longest")
   })
 }
 
