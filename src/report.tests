@@ -1,12 +1,13 @@
 // The proofs stop at the values that the report is given, so this works out its summary afresh,
 // from the script, the timeline and the servers.
+import random
 import ./onlooker { play_watched }
 import ./protocol { Config, Layout, ServerId }
 import ./samples {
   FewFaults, RefillLayout, SmallLayout, cancel_scenario, forgotten_refill_scenario,
   lost_commit_scenario, refill_scenario, rough_scenario,
 }
-import ./scenario { Scenario }
+import ./scenario { Cue, Scenario }
 import ./timeline { Step }
 
 const letters = ["A", "B", "C", "D"]
@@ -119,6 +120,24 @@ fn expected_chain(run: Simulation, config: Config, latest: [Config]) -> List<Tex
   lines
 }
 
+// The line for the longest wait, if there should be one.
+fn expected_wait(script: Scenario, run: Simulation) -> Text {
+  asked = script.cues.sorted_by(cue => cue.at).filter(cue => cue.action is :assign(_, _))
+  var line = "", longest = 999
+  for step in run.timeline {
+    :acknowledged(receipt) = step.event else continue
+    write = receipt.write
+    wait = step.at - asked[write.id].at
+    if wait > longest {
+      longest = wait
+      chain = letters[write.circuit % script.layout.chains]
+      line = "Longest wait: {wait} ms, for circuit {write.circuit} on chain {chain}\n"
+    }
+  }
+
+  line
+}
+
 fn expected_verdict(run: Simulation, latest: [Config]) -> Text {
   stuck = latest.filter(config => not works(run, config)).map(config => letters[config.id.chain])
   if stuck.is_empty() { return "HEALTHY: every chain works." }
@@ -159,15 +178,16 @@ fn expect_true_report(script: Scenario, seed: Int) -> Text {
     == circuits.keys().sorted().map(circuit => copy circuits[circuit])
 
   requested = script.cues.count(cue => cue.action is :assign(_, _))
-  expect text.ends_with(
-    "\nWrites acknowledged: {acknowledged} of {requested}\n{expected_verdict(run, latest)}\n"
-  )
+  counts = "\nWrites acknowledged: {acknowledged} of {requested}\n"
+  ending = "{counts}{expected_wait(script, run)}{expected_verdict(run, latest)}\n"
+  expect text.ends_with(ending)
 
   // Without the writes, it's the same but for their lines.
   brief = report(run, false)
   expect lines_under("Timeline", brief)
     == lines_under("Timeline", text).filter(line => not line.contains(" circuit "))
   expect lines_under("Repair order", brief) == repairs and not brief.contains("Circuits")
+  expect brief.ends_with(ending)
   text
 }
 
@@ -208,6 +228,34 @@ test "the report says why a chain is stuck if the one before it is lost at the c
 ) {
   set_time_limit(120s)
   _ = expect_true_report(lost_commit_scenario(layout, seed), seed)
+}
+
+test "the summary gives the longest wait of a second or more, and the first in a tie" (
+  layout: SmallLayout,
+  faults: FewFaults,
+  seed: Int,
+) {
+  set_time_limit(120s)
+  var script = rough_scenario(layout, faults, seed), rng = random.new(seed)
+
+  // Every server is cut off for about a second, just as a burst of writes is asked for.
+  length = rng.between(900, 1200)
+  for chain in 0..layout.chains {
+    for id in layout.pool(chain) {
+      script.cues.push(Cue { at: 0, action: :isolate(id, length) })
+    }
+  }
+
+  for circuit in 0..12 {
+    script.cues.push(Cue { at: rng.below(3), action: :assign(circuit, "acme") })
+  }
+
+  _ = expect_true_report(script, seed)
+}
+
+test "a write that's never acknowledged isn't the longest wait" {
+  script = "members 1\nspares 0\nat 0 crash b1\nat 0 assign 100 acme\nat 9000 assign 101 acme"
+  expect not expect_true_report(scenario.parse(script), 1).contains("Longest")
 }
 
 const short_b = "members 2\nspares 0\nat 100 crash b2\n"
