@@ -75,6 +75,7 @@
     its messages is still in flight, and no member is frozen. It then has no bearing on a later repair,
     whether it was called off before, after or never.
 20. A stuck chain's reason is true of the run.
+21. If any acknowledged write waited 1000 ms or more, the summary gives the longest wait.
 
 ## Other rules that a user would notice
 - A circuit is stored on the chain whose index is its number modulo the number of chains, A being 0.
@@ -98,7 +99,7 @@
 - A chain's writes go out in the order that they were asked for, so one that's waiting for its circuit
   holds up those behind it.
 - A run goes on past its script until nothing has changed for about two seconds (four with the longest
-  chains). The verdict is on that final state, so it leaves out a stall that a restart cured.
+  chains). The verdict is on that final state, so a stall that a restart cured shows only as a long wait.
 - A manager that restarts or is frozen forgets a refill, as it does a suspicion.
 - The repair order says "to refill it" of any configuration whose refill had begun, even if a suspicion
   followed. It doesn't if the refill came to nothing, or was called off before that successor was proposed.

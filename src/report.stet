@@ -2,6 +2,7 @@
 import ./diagnosis { Finding, Standing, Verdict, manager_of }
 import ./protocol { Config, chain_name, server_names }
 import ./simulation { Simulation }
+import ./waits { Wait, longest_wait, waits_in }
 
 pub fn report(run: Simulation, shows_writes: Bool) -> Text {
   findings = run.findings()
@@ -13,6 +14,7 @@ pub fn report(run: Simulation, shows_writes: Bool) -> Text {
   }
 
   text += "Writes acknowledged: {run.carrier.center.acknowledged} of {run.carrier.center.requested}\n"
+  if longest_wait(waits_in(run.timeline)) is some(wait) { text += "{wait_line(wait)}\n" }
   text + "{verdict_line(run.verdict(), findings)}\n"
 }
 
@@ -96,6 +98,11 @@ fn circuit_lines(run: Simulation) -> List<Text> {
     home = chain_name(run.carrier.cluster.layout.home_of(circuit))
     "{circuit} {run.carrier.center.circuits[circuit]}, on chain {home}"
   })
+}
+
+fn wait_line(wait: Wait) -> Text {
+  home = chain_name(wait.receipt.config.chain)
+  "Longest wait: {wait.length} ms, for circuit {wait.receipt.write.circuit} on chain {home}"
 }
 
 fn verdict_line(verdict: Verdict, findings: [Finding]) -> Text {
