@@ -35,6 +35,8 @@ const cancel_then_flaky_report: [u8] = embed "../test/expected/cancel-then-flaky
 const never_told_report: [u8] = embed "../test/expected/never-told.out"
 const long_wait_report: [u8] = embed "../test/expected/long-wait.out"
 const wait_of_a_second_report: [u8] = embed "../test/expected/wait-of-a-second.out"
+const suspicion_too_late_report: [u8] = embed "../test/expected/suspicion-too-late.out"
+const cancel_too_late_report: [u8] = embed "../test/expected/cancel-too-late.out"
 
 fn with_tool(scene: fn()) { scenarios.run(main, autostart: false, scene) }
 
@@ -345,6 +347,32 @@ test "nor does it if a replaced head's own suspicion begins that repair" with sc
   with_tool(() => {
     expect run_on(script, "--seed 749")
       == CommandResult { stdout: cancel_then_flaky_report.utf8_lossy() }
+  })
+}
+
+test "a suspicion that comes after the proposal is said to be too late" with scenarios {
+  with_tool(() => {
+    expect run_on("at 100 crash b2\nat 407 suspect b3\n")
+      == CommandResult { stdout: suspicion_too_late_report.utf8_lossy() }
+  })
+}
+
+test "a cancel that comes after the proposal is said to be too late" with scenarios {
+  script = """
+    spares 0
+    at 100 crash b2
+    at 1000 restart b2
+    at 2000 refill B for 9000
+    at 2104 crash a3
+    at 2104 crash c1
+    at 2104 crash c2
+    at 2104 crash c3
+    at 2200 cancel B
+    at 60000 restart a3
+    """
+  with_tool(() => {
+    expect run_on(script)
+      == CommandResult { exit_code: 1, stdout: cancel_too_late_report.utf8_lossy() }
   })
 }
 
