@@ -1,8 +1,10 @@
+import random
 import ./cluster { Cluster }
-import ./protocol { Layout }
+import ./onlooker { Onlooker }
+import ./protocol { Chain, Layout }
 import ./samples {
-  FewFaults, RefillLayout, SmallLayout, a, b, cancel_scenario, config_of, refill_scenario,
-  rough_scenario,
+  FewFaults, RefillLayout, SmallLayout, a, b, cancel_scenario, config_of, forgotten_cancel_scenario,
+  refill_scenario, rough_scenario,
 }
 import ./scenario { Cue, Scenario }
 import ./server { Input }
@@ -73,6 +75,10 @@ type Reader {
   proposals: List<Config> = [],
   acknowledged: Set<Int> = Set(),
   circuits: Map<Size, Text> = Map(),
+  being_refilled: Set<ConfigId> = Set(),  // Unless that was called off, or came to nothing.
+  refill_proposals: Set<Config> = Set(),
+  last_proposals: Map<ConfigId, (ServerId, Config)> = Map(),
+  owed: List<Text> = [],  // The sentences that have to come next.
 }
 
 fn Reader.new(run: Simulation) -> Reader {
@@ -97,12 +103,32 @@ fn Reader.expect_manager(self, id: ServerId, managed: ConfigId, layout: Layout) 
   expect @beliefs[id].frozen_size is none
 }
 
+fn Reader.expect_too_late(edit self, head: ServerId, proposal: Config) {
+  @owed.push("{head} has already proposed {proposal}, and can't take that back")
+}
+
+fn Reader.read_cancel(edit self, chain: Chain) {
+  @being_refilled.retain(id => id.chain != chain)
+  next = ConfigId { chain, epoch: @configs.count((id, _) => id.chain == chain) }
+  if @last_proposals.get(next) is some((head, proposal)) and @refill_proposals.has(proposal) {
+    @expect_too_late(head, proposal)
+  }
+}
+
 fn Reader.read(edit self, step: Step, cluster: Cluster) {
+  if not @owed.is_empty() {
+    expect step.event.sentence() == @owed.remove(0)
+    return
+  }
+
   match step.event {
     :cue(action) => {
       @cues.push(Cue { at: step.at, action })
       if action is :crash(id) { @down.add(id) }
       if action is :restart(id) { @down.swap_remove(id) }
+      for chain in 0..cluster.layout.chains {
+        if action == :cancel(:all) or action == :cancel(:chain(chain)) { @read_cancel(chain) }
+      }
     }
     :unwatched(id) => expect @cues.last() == Cue { at: step.at, action: :suspect(id) }
     :acknowledged(receipt) => {
@@ -121,12 +147,20 @@ fn Reader.read(edit self, step: Step, cluster: Cluster) {
       @beliefs[id].suspects.add(member)
       @beliefs[id].repairing = config.id
       @under_repair.add(config.id)
+
+      // It still watches `config`, so it hasn't learned that a successor was committed.
+      if @beliefs[id].proposals.last() is some(proposal)
+          and proposal.id == config.id.successor()
+          and proposal.members.has(member) {
+        @expect_too_late(id, proposal)
+      }
     }
     :refills(id, config) => {
       @expect_manager(id, config.id, cluster.layout)
       expect @configs[config.id] == config and not @configs.has(config.id.successor())
       expect @beliefs[id].refilling != config.id and @beliefs[id].repairing != config.id
       @beliefs[id].refilling = config.id
+      @being_refilled.add(config.id)
       @under_repair.add(config.id)
     }
     :takes_over(id, config) => {
@@ -155,6 +189,8 @@ fn Reader.read(edit self, step: Step, cluster: Cluster) {
       expect @configs.has(config.id) or config.members.all(member => @has_held_copy(member, config))
       @beliefs[id].proposals.push(config)
       @proposals.push(config)
+      @last_proposals[config.id] = (id, config)
+      if @being_refilled.has(config.id.predecessor()) { @refill_proposals.add(config) }
     }
     :commits(id, config) => {
       expect (id.chain + 1) % cluster.layout.chains == config.id.chain
@@ -216,7 +252,7 @@ fn Reader.expect_to_know(self, server: Server) {
 
 // Reads a run's timeline as it's written, until a second after the last cue.
 fn read_along(script: Scenario, seed: Int) -> Reader {
-  var run = Simulation(script, seed), reader = Reader(run)
+  var run = Simulation(script, seed), reader = Reader(run), onlooker = Onlooker()
   end = (script.cues.map(cue => cue.at).max() else 0) + 1000
   while run.now < end {
     told = run.timeline.size
@@ -227,6 +263,8 @@ fn read_along(script: Scenario, seed: Int) -> Reader {
       reader.read(step, run.carrier.cluster)
     }
 
+    expect reader.owed == List<Text>()
+    for config in onlooker.follow(run) { reader.being_refilled.swap_remove(config) }
     for _, server in run.carrier.cluster.servers { reader.expect_to_know(server) }
     expect reader.acknowledged.size == run.carrier.center.acknowledged
   }
@@ -261,6 +299,52 @@ test "the timeline tells each step of a refill that's called off" (
 ) {
   set_time_limit(120s)
   _ = read_along(cancel_scenario(layout, faults, seed), seed)
+}
+
+test "the timeline tells each step that follows a forgotten refill" (
+  layout: RefillLayout,
+  seed: Int,
+) {
+  set_time_limit(120s)
+  _ = read_along(forgotten_cancel_scenario(layout, seed), seed)
+}
+
+test "a suspicion or a cancel is said to be too late exactly when it is" (
+  layout: RefillLayout,
+  faults: FewFaults,
+  seed: Int,
+) {
+  set_time_limit(120s)
+  var script = refill_scenario(layout, faults, seed)
+  var rng = random.new(seed)
+  var start = 600 * layout.chains
+  for _ in 0..3 {
+    step = simulation.play(script, seed).timeline
+        .first_where(each => each.at > start and each.event is :proposes(_, _))
+      else break
+    :proposes(head, proposal) = step.event else panic("it's a proposal")
+
+    // The proposal may be held up or lost, and its head may forget why it made it.
+    member = ServerId { chain: proposal.id.chain, number: rng.below(layout.members) }
+    tail = ServerId { chain: head.chain, number: layout.members - 1 }
+    actions: List<Action> = [
+      :suspect(member),
+      :cancel(:all),
+      :cancel(:chain(rng.below(layout.chains))),
+      :restart(head),
+      :isolate(head, 400),
+      :crash(tail),
+    ]
+    for action in actions {
+      if rng.below(2) == 0 {
+        script.cues.push(Cue { at: step.at + rng.below([10, 400][rng.below(2)]), action })
+      }
+    }
+
+    start = step.at
+  }
+
+  _ = read_along(script, seed)
 }
 
 // The steps of a run whose sentences have these words.
