@@ -4,6 +4,9 @@
 - **Does a head that steps down without freezing still keep its refill alive?** One that misses its freeze
   can join its chain's successor further down. It hasn't "crashed, restarted or frozen", but has forgotten
   the refill just the same, so we count it with those.
+- **Is a cancel too late for a proposal that can never be committed?** If it was lost with its manager, we
+  still say so, as the ticket's words ask, though the next manager keeps the old members. We pass over a
+  replaced head's proposal for a configuration that already has a successor.
 
 ## Questions that the owner has settled
 - **A silent beat counts against nobody.** If a manager has heard from none of the next chain's servers,

@@ -8,6 +8,7 @@ pub type Refill {
   is_repair: Bool = false,  // Its manager has suspected a member.
   freezes: List<Ticket> = [],  // Those that its heads have sent, and that may still be in flight.
   successors: List<Config> = [],  // Those that were proposed before it was called off.
+  last_proposal: (ServerId, Config)? = none,
 }
 
 pub fn Refill.new() -> Refill { Refill {} }
@@ -30,12 +31,19 @@ pub fn Refill.note_freezes(edit self, cluster: Cluster, first: Ticket) {
   }
 }
 
-pub fn Refill.note_proposal(edit self, successor: Config) {
+pub fn Refill.note_proposal(edit self, head: ServerId, successor: Config) {
+  @last_proposal = (head, successor)
   if not @is_called_off { @successors.push(successor) }
 }
 
 // The repair order says "to refill it" of this successor, if it's committed.
 pub fn Refill.marks(self, successor: Config) -> Bool { @successors.has(successor) }
+
+// Its latest proposal and who made it, if that would finish the refill.
+pub fn Refill.standing_proposal(self) -> (ServerId, Config)? {
+  (head, successor) = try @last_proposal
+  if @marks(successor) { (head, successor) } else { none }
+}
 
 // It has frozen no member of `config`, and never will.
 pub fn Refill.has_come_to_nothing(

@@ -191,8 +191,11 @@ fn Simulation.cancel(edit self, target: Target) {
   claim identical(@carrier, old @carrier)
 
   @windows.close(target, @carrier.cluster.layout)
-  for chain, config in @carrier.cluster.ledger.official {
-    if target.covers(chain) and edit @refills.get(config.id) is some(refill) { refill.call_off() }
+  for chain in 0..@carrier.cluster.layout.chains {
+    if not target.covers(chain) { continue }
+    edit refill = @refills.get(@carrier.cluster.ledger.official[chain].id) else continue
+    refill.call_off()
+    if refill.standing_proposal() is some((head, proposal)) { @record(:too_late(head, proposal)) }
   }
 }
 
@@ -288,7 +291,7 @@ fn Simulation.observe(edit self, id: ServerId, give_input: fn(edit Carrier)) {
     if event is :suspects(_, _, _) { @give_way_to_repair(id) }
     if event is :proposes(_, successor)
         and edit @refills.get(successor.id.predecessor()) is some(refill) {
-      refill.note_proposal(successor)
+      refill.note_proposal(id, successor)
     }
 
     @record(event)

@@ -14,6 +14,7 @@ pub type Event =
   | freezes(ServerId, ConfigId, size: Size)
   | copies(ServerId, ConfigId, size: Size)
   | proposes(ServerId, Config)
+  | too_late(ServerId, proposal: Config)  // For the suspicion or the cancel just before.
   | commits(ServerId, Config)
   | joins(ServerId, ConfigId, size: Size)
 
@@ -78,6 +79,9 @@ pub fn events_since(before: Glance, server: Server, down: Set<ServerId>) -> List
     for member in after.suspects {
       if is_new or not before.suspects.has(member) {
         events.push(:suspects(server.id, member, not down.has(member)))
+        if server.replica?.proposal() is some(proposal) and proposal.members.has(member) {
+          events.push(:too_late(server.id, proposal))
+        }
       }
     }
   }
@@ -110,6 +114,7 @@ pub fn Event.sentence(self) -> Text {
     :freezes(id, config, size) => "{id} freezes {config} at {entries(size)}"
     :copies(id, config, size) => "{id} holds a copy of {config} with {entries(size)}"
     :proposes(id, config) => "{id} proposes {config}"
+    :too_late(id, config) => "{id} has already proposed {config}, and can't take that back"
     :commits(id, config) => "chain {chain_name(id.chain)} commits {config}"
     :joins(id, config, size) => "{id} joins {config} with {entries(size)}"
   }

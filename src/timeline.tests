@@ -192,6 +192,7 @@ fn Reader.read(edit self, step: Step, cluster: Cluster) {
       @last_proposals[config.id] = (id, config)
       if @being_refilled.has(config.id.predecessor()) { @refill_proposals.add(config) }
     }
+    :too_late(_, _) => panic("nothing came too late")
     :commits(id, config) => {
       expect (id.chain + 1) % cluster.layout.chains == config.id.chain
       expect @proposals.has(config) and not @configs.has(config.id)
@@ -372,6 +373,26 @@ test "a proposal that's inherited is committed only once a server has joined" {
     "a2 joins A.1 with 2 entries",
     "chain A commits B.1 [b1 b3 b4]",
   ]
+}
+
+test "each cancel repeats the proposal of each chain that it names, in ring order" {
+  // D's refill is proposed before B's, and neither can be committed.
+  short = "chains 4\nmembers 2\nspares 0\nat 100 crash b2\nat 100 crash d2\n"
+  refills = "at 1000 restart b2\nat 1000 restart d2\nat 2000 refill all for 100\n"
+  stalled = "{short}{refills}at 2050 crash a2\nat 2050 crash c2\n"
+  expect told_of("already", stalled + "at 2200 cancel all\nat 2300 cancel C\nat 2400 cancel D") == [
+    "a1 has already proposed B.2 [b1 b2], and can't take that back",
+    "c1 has already proposed D.2 [d1 d2], and can't take that back",
+    "c1 has already proposed D.2 [d1 d2], and can't take that back",
+  ]
+  expect told_of("already", stalled + "at 2060 cancel all\nat 2200 cancel all").is_empty()
+}
+
+test "a suspicion isn't too late if the proposal leaves the suspect out" {
+  forgotten = stalled_proposal + "at 180 restart a1\n"
+  expect told_of("already", forgotten + "at 190 suspect b2").is_empty()
+  expect told_of("already", forgotten + "at 190 suspect b3")
+    == ["a1 has already proposed B.1 [b1 b3 b4], and can't take that back"]
 }
 
 test "a flaky spell is told with its share and its length" {
