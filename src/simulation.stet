@@ -140,7 +140,6 @@ fn Simulation.run_until_quiet(edit self, quiet: Int) {
 pub fn Simulation.step(edit self) {
   next = @agenda.pop(comes_first) else panic("there's always another beat")
   @now = next.at
-  first_new = @first_unsent
   match next.happening {
     :cue(action) => @act(action)
     :arrival(ticket) => @arrive(ticket)
@@ -148,7 +147,6 @@ pub fn Simulation.step(edit self) {
   }
 
   @send_new_messages()
-  if next.happening is :beat(:server(id)) { @note_freezes(id, first_new) }
 }
 
 fn Simulation.act(edit self, action: Action) {
@@ -236,11 +234,11 @@ fn Simulation.refill_if_due(edit self, id: ServerId) {
   @record(:refills(id, config))
 }
 
-// A head sends its freezes at its beats.
-fn Simulation.note_freezes(edit self, id: ServerId, first_new: Ticket) {
+// The freezes that this head has just sent are its refill's, if it's carrying one out.
+fn Simulation.note_freezes(edit self, id: ServerId) {
   if @carrier.cluster.servers[id].last_refill is some(config)
       and edit @refills.get(config) is some(refill) {
-    refill.note_freezes(@carrier.cluster, first_new)
+    refill.note_freezes(@carrier.cluster, @first_unsent)
   }
 }
 
@@ -323,9 +321,14 @@ pub fn Simulation.is_isolated(self, node: Address) -> Bool {
 
 // Decides each new message's fate. One that's mishandled is lost, held up, or else repeated later.
 fn Simulation.send_new_messages(edit self) {
+  var freezer: ServerId? = none
   for ticket in @first_unsent..@carrier.cluster.next_ticket {
+    packet = @carrier.cluster.in_flight[ticket]
+    from = packet.from
+    if packet.envelope.message is :freeze(_) and from is :server(id) { freezer = id }
+
     latency = @rng.between(1, max_latency)
-    if @is_isolated(@carrier.cluster.in_flight[ticket].from) {
+    if @is_isolated(from) {
       @carrier.lose(ticket)
     } else if not @is_mishandled() {
       @schedule(latency, :arrival(ticket))
@@ -343,6 +346,7 @@ fn Simulation.send_new_messages(edit self) {
     }
   }
 
+  if freezer is some(id) { @note_freezes(id) }
   @first_unsent = @carrier.cluster.next_ticket
 }
 
