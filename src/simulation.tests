@@ -604,6 +604,14 @@ test "a cancel is forgotten exactly if its refill comes to nothing" (
   _ = shadowed(forgotten_cancel_scenario(layout, seed), seed)
 }
 
+test "a replaced head doesn't carry a forgotten refill's cancel into the next refill" {
+  short = "spares 0\nat 100 crash b2\nat 1000 restart b2\nat 2000 refill B for 40\n"
+  lost = "at 2036 isolate b1 for 20\nat 2036 isolate b3 for 20\nat 2040 restart a1\n"
+  later = "at 2040 cancel B\nat 2100 isolate a1 for 3000\nat 3000 refill B for 50"
+  _ = shadowed(scenario.parse(short + lost + later), 1)
+  expect played(short + lost + later, 1).repairs().last() == "B.2 [b1 b3 b2]"
+}
+
 test "a manager that missed a commit is replacing until it learns of it or restarts" {
   // A's tail commits B.1 at 410 ms, and tells its members. a1 beats at 485 and 535 ms.
   trouble = "spares 0\nat 100 crash b2\nat 400 restart b2\nat 0 refill B for 2000\n"
