@@ -280,12 +280,8 @@ pub proof fn unjoined_is_repaired(cluster: Cluster, config: Config, id: ServerId
   if config.id.epoch == 0 {
     first = cluster.layout.first_config(config.id.chain)
     prove is_committed(cluster.layout, cluster.servers, first)
-    prove config == first
-    prove id.chain == config.id.chain and id.number < cluster.layout.members
     if cluster.servers[id].replica is some(replica) {
       prove is_in_use(cluster.servers, cluster.sent, replica.config)
-      prove is_committed(cluster.layout, cluster.servers, replica.config)
-      prove replica.config.id.chain == config.id.chain
     }
   }
 }
