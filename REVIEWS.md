@@ -1,5 +1,8 @@
 # Reviews
 
+Since these reviews, the bug has been fixed, and the output now tells of gaps 3 and 10 and the second half
+of 9. The owner accepts the other gaps as limits.
+
 ## 2027-01-09, of c0ab4fd
 
 One bug, which needs a rare run of faults. No lost write, panic or wrong verdict was found.
