@@ -1,13 +1,5 @@
 # Notes
 
-## Open questions about the spec
-- **Does a head that steps down without freezing still keep its refill alive?** One that misses its freeze
-  can join its chain's successor further down. It hasn't "crashed, restarted or frozen", but has forgotten
-  the refill just the same, so we count it with those.
-- **Is a cancel too late for a proposal that can never be committed?** If it was lost with its manager, we
-  still say so, as the ticket's words ask, though the next manager keeps the old members. We pass over a
-  replaced head's proposal for a configuration that already has a successor.
-
 ## Questions that the owner has settled
 - **A silent beat counts against nobody.** If a manager has heard from none of the next chain's servers,
   members or spares, since its last beat, that beat neither adds to their missed beats nor clears them.
@@ -35,8 +27,10 @@
 - **A dropped refill ends in a successor with the same members,** in the same order, since rule 1 forbids
   thawing. So a `cancel` doesn't shorten a pause that has begun. The manager goes on to that successor even
   if no member has frozen yet, since a freeze may be on its way.
-- **A refill that's already proposed finishes.** The proposal may have been committed, so another would
-  break rule 2. If it's lost with its manager, the next manager keeps the old members.
+- **A cancel can't take back a proposal.** It may have been committed, so another would break rule 2. The
+  cancel gets its "can't take that back" line even if that proposal was lost with its manager, and the
+  next manager then keeps the old members. A replaced head's proposal for a configuration that already has
+  a successor gets no such line.
 - **A suspicion makes a repair of a refill that's called off,** whichever came first. It takes in spares
   as ever, up to `members`.
 
@@ -74,9 +68,9 @@
     or it comes to nothing.
 18. With no refill under way, a `cancel` adds no messages. A finished refill stays, and a repair after a
     fault or an alarm goes on as ever. If the chain has no open window either, it changes no later repair.
-19. A refill has *come to nothing* once every head that began it has crashed, restarted or frozen, none of
-    its messages is still in flight, and no member is frozen. It then has no bearing on a later repair,
-    whether it was called off before, after or never.
+19. A refill has *come to nothing* once every head that began it has crashed, restarted, frozen or stepped
+    down, none of its messages is still in flight, and no member is frozen. It then has no bearing on a
+    later repair, whether it was called off before, after or never.
 20. A stuck chain's reason is true of the run.
 21. If any acknowledged write waited 1000 ms or more, the summary gives the longest wait.
 
