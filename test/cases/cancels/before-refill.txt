@@ -1,0 +1,46 @@
+A window that's called off refills nothing, and says that it has closed.
+
+== command
+run script --writes
+== input
+spares 0
+at 100 crash b2
+at 500 refill B for 5000
+at 900 cancel B
+at 1000 restart b2
+at 1100 assign 100 acme
+== output
+Timeline
+   100 ms  b2 crashes
+   335 ms  a1 suspects b2
+   338 ms  b1 freezes B.0 at 1 entry
+   339 ms  b3 freezes B.0 at 1 entry
+   389 ms  b3 holds a copy of B.0 with 1 entry
+   394 ms  b1 holds a copy of B.0 with 1 entry
+   397 ms  a1 proposes B.1 [b1 b3]
+   410 ms  chain A commits B.1 [b1 b3]
+   433 ms  b3 joins B.1 with 1 entry
+   434 ms  b1 joins B.1 with 1 entry
+   500 ms  chain B may be refilled for 5000 ms
+   900 ms  chain B's maintenance is called off
+  1000 ms  b2 restarts
+  1032 ms  b2 freezes B.0 at 1 entry
+  1100 ms  the center asks for circuit 100 to go to acme
+  1114 ms  B.1 acknowledges circuit 100 for acme
+
+Repair order
+  1. at 410 ms, A replaced B.0 [b1 b2 b3] with B.1 [b1 b3]
+
+Chains
+  A.0 [a1 a2 a3] works
+  B.1 [b1 b3] works, with only 2 of its 3 members
+      not refilled: its window has closed
+  C.0 [c1 c2 c3] works
+
+Circuits, as acknowledged
+  100 acme, on chain B
+
+Writes acknowledged: 1 of 1
+HEALTHY: every chain works.
+== exit code
+0

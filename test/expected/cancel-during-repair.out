@@ -1,25 +1,0 @@
-Timeline
-   100 ms  b2 crashes
-   335 ms  a1 suspects b2
-   338 ms  b1 freezes B.0 at 1 entry
-   339 ms  b3 freezes B.0 at 1 entry
-   360 ms  chain B's maintenance is called off
-   389 ms  b3 holds a copy of B.0 with 1 entry
-   394 ms  b1 holds a copy of B.0 with 1 entry
-   397 ms  a1 proposes B.1 [b1 b3]
-   410 ms  chain A commits B.1 [b1 b3]
-   433 ms  b3 joins B.1 with 1 entry
-   434 ms  b1 joins B.1 with 1 entry
-  1000 ms  b2 restarts
-  1032 ms  b2 freezes B.0 at 1 entry
-
-Repair order
-  1. at 410 ms, A replaced B.0 [b1 b2 b3] with B.1 [b1 b3]
-
-Chains
-  A.0 [a1 a2 a3] works
-  B.1 [b1 b3] works, with only 2 of its 3 members
-  C.0 [c1 c2 c3] works
-
-Writes acknowledged: 0 of 0
-HEALTHY: every chain works.

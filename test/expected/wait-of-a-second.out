@@ -1,20 +1,0 @@
-Timeline
-   100 ms  b1 crashes
-   410 ms  the center asks for circuit 100 to go to acme
-  1380 ms  b1 restarts
-  1410 ms  B.0 acknowledges circuit 100 for acme
-
-Repair order
-  none
-
-Chains
-  A.0 [a1] works
-  B.0 [b1] works
-  C.0 [c1] works
-
-Circuits, as acknowledged
-  100 acme, on chain B
-
-Writes acknowledged: 1 of 1
-Longest wait: 1000 ms, for circuit 100 on chain B
-HEALTHY: every chain works.
