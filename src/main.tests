@@ -79,6 +79,10 @@ test "bad input exits with 2" with scenarios {
       == refusal("line 2: this ring has no such chain")
     expect run_on("at 0 refill all for 500\nat 100 cancel D\n")
       == refusal("line 2: this ring has no such chain")
+    expect run_command(
+      "run -",
+      input: "# The layout comes too late.\nat 100 crash b2\n\nspares 0\n",
+    ) == refusal("line 4: the ring's layout has to come before the first `at`")
     expect run_on([255]) == refusal("the scenario isn't UTF-8")
   })
 }
