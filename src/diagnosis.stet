@@ -1,5 +1,5 @@
 // Says how each chain stands, and once a run has gone quiet, why a broken one isn't repaired.
-import ./protocol { Config, ServerId }
+import ./protocol { Config, Layout, ServerId }
 import ./server { Server }
 
 pub type Standing =
@@ -37,10 +37,11 @@ pub spec fn is_untold(config: Config, servers: Map<ServerId, Server>, down: Set<
   }
 }
 
-// The finding's condition is true of its configuration, whose manager is `manager`.
+// The finding's condition is true of its configuration, where `before` is that of the chain before
+// it.
 pub spec fn is_right(
   finding: Finding,
-  manager: Config,
+  before: Config,
   servers: Map<ServerId, Server>,
   down: Set<ServerId>,
 ) -> Bool {
@@ -48,58 +49,68 @@ pub spec fn is_right(
   has_survivor = any id in finding.config.members { not down.has(id) }
   match finding.condition {
     :working => works
-    :repairable => not works and has_survivor and is_whole(manager, servers, down)
+    :repairable => not works and has_survivor and is_whole(before, servers, down)
     :waiting => not works
       and has_survivor
-      and not is_whole(manager, servers, down)
+      and not is_whole(before, servers, down)
       and not is_untold(finding.config, servers, down)
-    :untold => is_untold(finding.config, servers, down) and not is_whole(manager, servers, down)
+    :untold => is_untold(finding.config, servers, down) and not is_whole(before, servers, down)
     :lost => not has_survivor
   }
 }
 
 // `official` has each chain's latest committed configuration, in the order of the ring.
 pub fn examine(
+  layout: Layout,
   official: [Config],
   servers: Map<ServerId, Server>,
   down: Set<ServerId>,
 ) -> List<Finding> {
+  proved require official.size == layout.chains
   claim result.size == official.size
-  claim every chain, finding in result {
-    (finding.condition == :working) == is_whole(official[chain], servers, down)
-  }
-
   claim every chain, finding in result { finding.config == official[chain] }
-  claim every finding in result {
-    if finding.condition == :untold { is_untold(finding.config, servers, down) }
+  claim every chain, before in official {
+    is_right(result[(chain + 1) % official.size], before, servers, down)
   }
 
-  claim every chain, manager in official {
-    is_right(result[(chain + 1) % official.size], manager, servers, down)
-  }
-
-  chains = official.map(config => {
-    config.members.map(id => Member {
-      id,
-      standing: standing_of(servers[id], config, down.has(id)),
-    })
-  })
-
-  List.filled_by(official.size, chain => Finding {
-    config: official[chain],
-    members: chains[chain],
-    condition: condition_of(chains[chain], chains[manager_of(chain, chains.size)]),
+  List.filled_by(official.size, chain => {
+    finding_on(official[chain], official[layout.previous(chain)], servers, down)
   })
 }
 
+fn finding_on(
+  config: Config,
+  before: Config,
+  servers: Map<ServerId, Server>,
+  down: Set<ServerId>,
+) -> Finding {
+  claim result.config == config and is_right(result, before, servers, down)
+
+  members = config.members.map(id => Member {
+    id,
+    standing: standing_of(servers[id], config, down.has(id)),
+  })
+
+  condition: Condition = if is_working(config, servers, down) {
+    :working
+  } else if members.all(member => member.standing == :down) {
+    :lost
+  } else if is_working(before, servers, down) {
+    :repairable
+  } else if members.all(member => member.standing == :unaware) {
+    :untold
+  } else {
+    :waiting
+  }
+
+  Finding { config, members, condition }
+}
+
+// The chain can commit an entry, which has to pass through every member.
 pub fn is_working(config: Config, servers: Map<ServerId, Server>, down: Set<ServerId>) -> Bool {
   claim result == is_whole(config, servers, down)
 
   config.members.all(id => standing_of(servers[id], config, down.has(id)) == :serving)
-}
-
-pub fn manager_of(chain: Int, chains: Int) -> Int {
-  if chain == 0 { chains - 1 } else { chain - 1 }
 }
 
 fn standing_of(server: Server, config: Config, is_down: Bool) -> Standing {
@@ -107,16 +118,6 @@ fn standing_of(server: Server, config: Config, is_down: Bool) -> Standing {
   if server.replica?.config.id != config.id { return :unaware }
   if server.frozen_config() == config.id { :frozen } else { :serving }
 }
-
-fn condition_of(members: [Member], managers: [Member]) -> Condition {
-  if can_commit(members) { return :working }
-  if members.all(member => member.standing == :down) { return :lost }
-  if can_commit(managers) { return :repairable }
-  if members.all(member => member.standing == :unaware) { :untold } else { :waiting }
-}
-
-// An entry has to pass through every member.
-fn can_commit(members: [Member]) -> Bool { members.all(member => member.standing == :serving) }
 
 pub type Verdict =
   | healthy

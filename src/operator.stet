@@ -2,7 +2,7 @@
 //
 // A refill freezes a chain that works. So the chain before it has to be able to commit the
 // successor, and the chain after it mustn't need a repair meanwhile.
-import ./diagnosis { is_working, manager_of }
+import ./diagnosis { is_working }
 import ./maintenance { has_ready_spare, latest, may_refill }
 import ./protocol { Config, ConfigId, ServerId }
 import ./simulation { Simulation, works }
@@ -64,7 +64,7 @@ fn has_spare(run: Simulation, config: Config) -> Bool {
 
 fn is_steady(run: Simulation, config: Config) -> Bool {
   cluster = run.carrier.cluster
-  manager = cluster.ledger.official[manager_of(config.id.chain, cluster.layout.chains)].members[0]
+  manager = cluster.ledger.official[cluster.layout.previous(config.id.chain)].members[0]
   is_working(config, cluster.servers, run.down)
     and config.members.all(member => is_reachable(run, member))
     and (run.down.has(manager) or not cluster.servers[manager].is_replacing())

@@ -73,6 +73,13 @@ pub fn Layout.next(self, chain: Chain) -> Chain {
   if chain + 1 >= @chains { 0 } else { chain + 1 }
 }
 
+// The chain that keeps the member list of `chain`.
+pub fn Layout.previous(self, chain: Chain) -> Chain {
+  claim if chain < @chains { result < @chains and @next(result) == chain }
+
+  if chain == 0 { @chains - 1 } else { chain - 1 }
+}
+
 // The chain that stores a circuit.
 pub fn Layout.home_of(self, circuit: Size) -> Chain {
   // The proofs about circuits use this function too.

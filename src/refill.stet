@@ -1,6 +1,5 @@
 // What the operator remembers of one configuration's refill, since a manager may forget.
 import ./cluster { Cluster, Ticket }
-import ./diagnosis { manager_of }
 import ./protocol { Config, ServerId }
 
 pub type Refill {
@@ -55,7 +54,7 @@ pub fn Refill.has_come_to_nothing(
   layout = cluster.layout
   not @freezes.any(ticket => cluster.in_flight.has(ticket))
     and not config.members.any(id => cluster.servers[id].frozen_config() == config.id)
-    and not layout.pool(manager_of(config.id.chain, layout.chains)).any(id => {
+    and not layout.pool(layout.previous(config.id.chain)).any(id => {
       server = cluster.servers[id]
       not down.has(id)
         and server.last_refill == config.id

@@ -1,5 +1,5 @@
 // The text that a run prints.
-import ./diagnosis { Finding, Standing, Verdict, manager_of }
+import ./diagnosis { Finding, Standing, Verdict }
 import ./protocol { Config, chain_name, server_names }
 import ./simulation { Simulation }
 import ./waits { Wait, longest_wait, waits_in }
@@ -48,11 +48,11 @@ fn repair_lines(run: Simulation) -> List<Text> {
 
 fn chain_lines(run: Simulation, finding: Finding, findings: [Finding]) -> List<Text> {
   chain = finding.config.id.chain
-  manager = chain_name(manager_of(chain, run.carrier.cluster.layout.chains))
+  before = chain_name(run.carrier.cluster.layout.previous(chain))
   obstacle = match finding.condition {
     :working => return working_lines(run, finding.config, findings)
-    :waiting => "only chain {manager} can authorize its repair, and {manager} is broken too"
-    :untold => "chain {manager} committed its repair, but broke before the new members heard of it"
+    :waiting => "only chain {before} can authorize its repair, and {before} is broken too"
+    :untold => "chain {before} committed its repair, but broke before the new members heard of it"
     :lost => "no member is up, so there's no log to copy"
     :repairable => panic("the run ended before a repair that could be made")
   }
@@ -87,9 +87,9 @@ fn why_not_refilled(run: Simulation, config: Config, findings: [Finding]) -> Tex
   if not run.windows.has_opened(chain) { return none }
 
   layout = run.carrier.cluster.layout
-  manager = manager_of(chain, layout.chains)
+  before = layout.previous(chain)
   if layout.spares_of(config).all(id => run.down.has(id)) { return "no spare is up" }
-  if findings[manager].condition != :working { return "chain {chain_name(manager)} is broken" }
+  if findings[before].condition != :working { return "chain {chain_name(before)} is broken" }
   if run.windows.is_open(chain, run.now) { none } else { "its window has closed" }
 }
 

@@ -3,7 +3,7 @@ import random
 import ./carrier { Carrier }
 import ./cluster { Ticket }
 import ./commitment { is_latest, unjoined_is_repaired }
-import ./diagnosis { Finding, Verdict, is_right, is_whole, manager_of, verdict_on }
+import ./diagnosis { Finding, Verdict, is_right, is_whole, verdict_on }
 import ./maintenance { is_closed, latest, may_refill, names }
 import ./operator { call_off_due, is_manager, refill_due }
 import ./protocol { Address, Config, ConfigId, Layout, ServerId }
@@ -77,7 +77,8 @@ pub fn Simulation.findings(self) -> List<Finding> {
     }
   }
 
-  diagnosis.examine(@carrier.cluster.ledger.official, @carrier.cluster.servers, @down)
+  cluster = @carrier.cluster
+  diagnosis.examine(cluster.layout, cluster.ledger.official, cluster.servers, @down)
 }
 
 // The chain's latest committed configuration has all its members up, joined and not frozen.
@@ -251,7 +252,7 @@ fn Simulation.forget_futile_refill(edit self, id: ConfigId) {
 
   @refills.swap_remove(id)
   layout = @carrier.cluster.layout
-  for head in layout.pool(manager_of(id.chain, layout.chains)) {
+  for head in layout.pool(layout.previous(id.chain)) {
     if not @down.has(head) and @carrier.cluster.servers[head].watch?.is_refill_called_off == true {
       @carrier.forget_refill(head, id)
     }
