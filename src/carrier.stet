@@ -8,6 +8,7 @@ import ./circuits {
 import ./cluster { Cluster, Ticket }
 import ./protocol { Address, ConfigId, Layout, ServerId, Write }
 import ./requests { Request, answers }
+import ./server { Order }
 
 pub type Carrier { pub readonly cluster: Cluster, pub readonly center: Center }
   // Each chain's latest members hold all its acknowledged writes, and a circuit's are in order.
@@ -69,32 +70,20 @@ pub fn Carrier.lose(edit self, ticket: Ticket) { @cluster.remove(ticket) }
 
 pub fn Carrier.duplicate(edit self, ticket: Ticket) { @cluster.duplicate(ticket) }
 
-pub fn Carrier.suspect(edit self, manager: ServerId, member: ServerId) {
-  @cluster.suspect(manager, member)
-  proof history_goes_on(old @cluster, @cluster, @center.requests)
-  proof circuits_follow(@cluster, @center)
+// Gives a server any order but a refill.
+pub fn Carrier.order(edit self, id: ServerId, order: Order) {
+  proved require order is not :refill(_)
+
+  @pass_on(id, order)
 }
 
+// A refill has a call of its own, so that a claim can say who may order one.
 pub fn Carrier.refill(edit self, manager: ServerId, config: ConfigId) {
-  @cluster.refill(manager, config)
-  proof history_goes_on(old @cluster, @cluster, @center.requests)
-  proof circuits_follow(@cluster, @center)
+  @pass_on(manager, :refill(config))
 }
 
-pub fn Carrier.call_off(edit self, manager: ServerId, config: ConfigId) {
-  @cluster.call_off(manager, config)
-  proof history_goes_on(old @cluster, @cluster, @center.requests)
-  proof circuits_follow(@cluster, @center)
-}
-
-pub fn Carrier.forget_refill(edit self, head: ServerId, config: ConfigId) {
-  @cluster.forget_refill(head, config)
-  proof history_goes_on(old @cluster, @cluster, @center.requests)
-  proof circuits_follow(@cluster, @center)
-}
-
-pub fn Carrier.restart(edit self, id: ServerId) {
-  @cluster.restart(id)
+fn Carrier.pass_on(edit self, id: ServerId, order: Order) {
+  @cluster.order(id, order)
   proof history_goes_on(old @cluster, @cluster, @center.requests)
   proof circuits_follow(@cluster, @center)
 }

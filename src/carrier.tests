@@ -10,12 +10,10 @@ fn hostile_step(edit carrier: Carrier, edit orders: Orders, edit rng: random.Rng
   id = ids[rng.below(ids.size)]
   tickets = carrier.cluster.in_flight.keys()
   if rng.below(tickets.size + 2) < 2 {
+    next = carrier.cluster.ledger.official[carrier.cluster.layout.next(id.chain)].id
     match rng.below(42) {
-      0 => carrier.suspect(id, ServerId {
-        ..ids[rng.below(ids.size)],
-        chain: carrier.cluster.layout.next(id.chain),
-      })
-      1 => carrier.restart(id)
+      0 => carrier.order(id, :suspect(ServerId { ..ids[rng.below(ids.size)], chain: next.chain }))
+      1 => carrier.order(id, :restart)
       2..=5 => {
         circuit = rng.below(5)
         customer = "customer{carrier.center.requested}"
@@ -23,14 +21,8 @@ fn hostile_step(edit carrier: Carrier, edit orders: Orders, edit rng: random.Rng
         carrier.assign(circuit, customer)
       }
       6..=11 => carrier.beat(:center)
-      12 => {
-        next = carrier.cluster.layout.next(id.chain)
-        carrier.refill(id, carrier.cluster.ledger.official[next].id)
-      }
-      13 => {
-        next = carrier.cluster.layout.next(id.chain)
-        carrier.call_off(id, carrier.cluster.ledger.official[next].id)
-      }
+      12 => carrier.refill(id, next)
+      13 => carrier.order(id, :call_off(next))
       else => carrier.beat(:server(id))
     }
 

@@ -1,8 +1,8 @@
 // All the servers, and the messages on their way between them.
 //
 // The caller plays the network and the clock. It may deliver, repeat or drop any message, in any
-// order, and give any server a beat, a suspicion, an operator's order or a restart at any moment.
-// It can't forge one server's message to another.
+// order, and give any server a beat or an Order at any moment. It can't forge one server's message
+// to another.
 import ./commitment {
   is_at_most_next, is_ledger_of, ledger_is_true, lists_commits, names_latest, step_keeps_ledger,
   uses_only_committed,
@@ -10,14 +10,14 @@ import ./commitment {
 import ./conduct { keeps_freeze }
 import ./history { History, extends }
 import ./ledger { Ledger }
-import ./protocol { Address, ConfigId, Envelope, Layout, Message, ServerId, Write, to_server }
+import ./protocol { Address, Envelope, Layout, Message, ServerId, Write, to_server }
 import ./safety {
   first_history, first_history_is_sound, has_heirs, heirs_remain, is_all_authorized, is_history_of,
   is_new, loses_no_write, messages_in, never_forks, new_server_is_tracked, rules_follow,
   step_keeps_history,
 }
 import ./tracking { recorded }
-import ./server { Input, Server }
+import ./server { Input, Order, Server }
 import ./writes { has_clean_logs, servers_are_clean, step_keeps_logs_clean, stores_writes_once }
 
 // Names one message while it's in flight.
@@ -133,23 +133,7 @@ pub fn Cluster.duplicate(edit self, ticket: Ticket) {
 
 pub fn Cluster.beat(edit self, id: ServerId) { @run(id, :beat) }
 
-pub fn Cluster.suspect(edit self, manager: ServerId, member: ServerId) {
-  @run(manager, :suspicion(member))
-}
-
-pub fn Cluster.refill(edit self, manager: ServerId, config: ConfigId) {
-  @run(manager, :refill(config))
-}
-
-pub fn Cluster.call_off(edit self, manager: ServerId, config: ConfigId) {
-  @run(manager, :call_off(config))
-}
-
-pub fn Cluster.forget_refill(edit self, head: ServerId, config: ConfigId) {
-  @run(head, :forget_refill(config))
-}
-
-pub fn Cluster.restart(edit self, id: ServerId) { @run(id, :restart) }
+pub fn Cluster.order(edit self, id: ServerId, order: Order) { @run(id, :order(order)) }
 
 fn Cluster.run(edit self, id: ServerId, input: Input) {
   proved require if input is :message(_, message) { @sent.has(message) }

@@ -57,12 +57,13 @@ fn hostile_step(edit cluster: Cluster, edit rng: random.Rng, write_id: Size) {
   id = ids[rng.below(ids.size)]
   tickets = cluster.in_flight.keys()
   if rng.below(tickets.size + 2) < 2 {
+    next = cluster.ledger.official[cluster.layout.next(id.chain)].id
     match rng.below(42) {
-      0 => cluster.suspect(id, ids[rng.below(ids.size)])
-      1 => cluster.restart(id)
+      0 => cluster.order(id, :suspect(ids[rng.below(ids.size)]))
+      1 => cluster.order(id, :restart)
       2..=14 => cluster.submit(id, sample_write(write_id))
-      15 => cluster.refill(id, cluster.ledger.official[cluster.layout.next(id.chain)].id)
-      16 => cluster.call_off(id, cluster.ledger.official[cluster.layout.next(id.chain)].id)
+      15 => cluster.order(id, :refill(next))
+      16 => cluster.order(id, :call_off(next))
       else => cluster.beat(id)
     }
 

@@ -6,7 +6,7 @@ const first = config_of(1, 0, [1, 2, 3])
 // a1 has begun to refill B, and has sent its first freezes.
 fn begun() -> (Refill, Cluster) {
   var refill = Refill(), cluster = Cluster(Layout {})
-  cluster.refill(a(1), first.id)
+  cluster.order(a(1), :refill(first.id))
   cluster.beat(a(1))
   refill.note_freezes(cluster, 0)
   (refill, cluster)
@@ -33,10 +33,10 @@ test "a refill whose freezes are lost comes to nothing once its head crashes, re
   expect refill.has_come_to_nothing(first, cluster, Set.of([a(1)]))
 
   if each(true, false) {
-    cluster.restart(a(1))
+    cluster.order(a(1), :restart)
   } else {
     c1 = ServerId { chain: 2, number: 0 }
-    cluster.suspect(c1, a(2))
+    cluster.order(c1, :suspect(a(2)))
     cluster.beat(c1)
     deliver_freeze(edit cluster, a(1))
   }
@@ -46,7 +46,7 @@ test "a refill whose freezes are lost comes to nothing once its head crashes, re
 
 test "a freeze keeps a refill alive while it's in flight, and for good once it's delivered" {
   var (refill, cluster) = begun()
-  cluster.restart(a(1))
+  cluster.order(a(1), :restart)
   if each(true, false) { refill.begin() }
   expect not refill.has_come_to_nothing(first, cluster, Set())
 

@@ -28,11 +28,16 @@ pub type Server {
 
 pub type Input =
   | message(from: Address, Message)
-  | beat                     // Its timer has fired.
-  | suspicion(ServerId)      // Its failure detector blames a member of the next chain.
-  | refill(ConfigId)         // The operator wants this configuration of the next chain replaced.
-  | call_off(ConfigId)       // The operator no longer wants members added to it.
-  | forget_refill(ConfigId)  // Its refill came to nothing, so calling that off no longer counts.
+  | beat  // Its timer has fired.
+  | order(Order)
+
+// What a server can be told to do without a message. None of these makes it send anything at once.
+pub type Order =
+  | suspect(ServerId)   // An alarm blames a member of the next chain.
+  | refill(ConfigId)    // The operator wants this configuration of the next chain replaced.
+  | call_off(ConfigId)  // The operator no longer wants members added to it.
+  // Its refill came to nothing, so calling that off no longer counts.
+  | withdraw_call_off(ConfigId)
   | restart
 
 pub fn Server.new(id: ServerId, layout: Layout) -> Server {
@@ -52,20 +57,20 @@ pub fn Server.handle(edit self, input: Input) -> List<Envelope> {
   // A manager that hears nothing from the next chain forms no suspicion of its own.
   claim every number: Size {
     if suspects(self, number) and not suspects(old self, number) {
-      (input is :suspicion(id) and id.number == number)
+      (input is :order(:suspect(id)) and id.number == number)
         or (input is :beat and not old @is_neighbor_silent)
     }
   }
 
   // It refills only what it's told to, and freezes nothing unless it counts as replacing.
-  claim if @last_refill is some(id) { input == :refill(id) or old @last_refill == id }
+  claim if @last_refill is some(id) { input == :order(:refill(id)) or old @last_refill == id }
   claim every envelope in result {
     if envelope.message is :freeze(_) { @is_replacing() }
   }
 
-  // Calling off or forgetting a refill sends nothing, and a manager that was replacing still counts
-  // as such.
-  claim if input is :call_off(_) | :forget_refill(_) {
+  // Calling off a refill, or withdrawing that, sends nothing, and a manager that was replacing
+  // still counts as such.
+  claim if input is :order(:call_off(_) | :withdraw_call_off(_)) {
     result.is_empty() and @is_replacing() == (old self).is_replacing()
   }
 
@@ -85,29 +90,27 @@ pub fn Server.handle(edit self, input: Input) -> List<Envelope> {
       @count_beat()
       @beat() + @drive_repair()
     }
-    :suspicion(id) => {
-      if edit @watch is some(watch) { watch.suspect(id) }
+    :order(order) => {
+      @obey(order)
       []
     }
+  }
+}
+
+fn Server.obey(edit self, order: Order) {
+  match order {
+    :suspect(id) => if edit @watch is some(watch) { watch.suspect(id) }
     :refill(id) => {
       @last_refill = id
-      if edit @watch is some(watch) { watch.is_refill_called_off = false }
-      []
+      if edit @watch is some(watch) { watch.withdraw_call_off() }
     }
     // A freeze can't be taken back, and one may be on its way. So the replacement goes on, and
     // this server still counts as replacing, which keeps the operator from freezing its chain too.
-    :call_off(id) => {
-      if edit @watch is some(watch) and watch.config.id == id { watch.is_refill_called_off = true }
-      []
+    :call_off(id) => if edit @watch is some(watch) and watch.config.id == id { watch.call_off() }
+    :withdraw_call_off(id) => if edit @watch is some(watch) and watch.config.id == id {
+      watch.withdraw_call_off()
     }
-    :forget_refill(id) => {
-      if edit @watch is some(watch) and watch.config.id == id { watch.is_refill_called_off = false }
-      []
-    }
-    :restart => {
-      @stop_managing()
-      []
-    }
+    :restart => @stop_managing()
   }
 }
 

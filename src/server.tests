@@ -88,7 +88,7 @@ fn Server.hear_from(edit self, from: ServerId, message: Message) -> List<Envelop
 
 test "a manager freezes, has the log copied, and announces the successor once it's committed" {
   var head = Server(a(1), Layout {})
-  _ = head.handle(:suspicion(b(2)))
+  _ = head.handle(:order(:suspect(b(2))))
   mail = head.handle(:beat)
   expect first.members.all(id => mail.has(to_server(id, :freeze(first.id))))
 
@@ -106,8 +106,8 @@ test "a manager freezes, has the log copied, and announces the successor once it
 
 test "a manager that's frozen, or has restarted, drops its suspicion or its refill" {
   var head = Server(a(1), Layout {})
-  _ = head.handle(each(Input.suspicion(b(2)), :refill(first.id)))
-  _ = head.handle(each(Input.restart, :message(:center, :freeze(config_of(0, 0, [1]).id))))
+  _ = head.handle(:order(each(Order.suspect(b(2)), :refill(first.id))))
+  _ = head.handle(each(Input.order(:restart), :message(:center, :freeze(config_of(0, 0, [1]).id))))
   expect not head.is_replacing()
   expect not head.handle(:beat).any(envelope => envelope.message is :freeze(_))
 }
@@ -141,7 +141,7 @@ test "a manager is replacing from a suspicion, a frozen member or a refill, unti
   expect not head.is_replacing()
 
   found_frozen = Input.message(:server(b(1)), :status(first.id))
-  _ = head.handle(each(found_frozen, :suspicion(b(2)), :refill(first.id)))
+  _ = head.handle(each(found_frozen, :order(:suspect(b(2))), :order(:refill(first.id))))
   expect head.is_replacing()
 
   for number in 1..=5 { _ = head.hear_from(b(number), :copied(first.id, 1)) }
@@ -154,7 +154,7 @@ test "a manager is replacing from a suspicion, a frozen member or a refill, unti
 test "a refill is a repair with no suspect, which keeps the members and adds a spare" {
   var head = head_with_proposal()
   head.learn_of_commit()
-  expect head.handle(:refill(short.id)).is_empty()
+  expect head.handle(:order(:refill(short.id))).is_empty()
   expect head.freezes_at_beat() == short.members.map(id => to_server(id, :freeze(short.id)))
 
   full = config_of(1, 2, [1, 3, 2])
@@ -167,8 +167,8 @@ test "a refill is a repair with no suspect, which keeps the members and adds a s
 
 test "a refill waits until its manager knows that the configuration was committed" {
   var head = head_with_proposal()
-  _ = head.handle(:restart)
-  _ = head.handle(:refill(short.id))
+  _ = head.handle(:order(:restart))
+  _ = head.handle(:order(:refill(short.id)))
   expect head.is_replacing() and head.freezes_at_beat().is_empty()
 
   head.learn_of_commit()
@@ -180,7 +180,7 @@ test "a refill waits until its manager knows that the configuration was committe
 fn head_in_refill() -> Server {
   var head = head_with_proposal()
   head.learn_of_commit()
-  _ = head.handle(:refill(short.id))
+  _ = head.handle(:order(:refill(short.id)))
   _ = head.hear_from(b(3), :status(short.id))
   head
 }
@@ -192,25 +192,25 @@ fn Server.proposal_once_copied(edit self) -> Config? {
 
 test "a refill that's called off goes on to a successor with the same members" {
   var head = head_in_refill()
-  expect head.handle(:call_off(short.id)).is_empty() and head.is_replacing()
+  expect head.handle(:order(:call_off(short.id))).is_empty() and head.is_replacing()
   expect head.handle(:beat).has(to_server(b(3), :send_copy(short.id, short.members)))
   expect head.proposal_once_copied() == config_of(1, 2, [1, 3])
 }
 
-test "a cancel doesn't count if it's another's, or the refill is ordered again or forgotten" {
+test "a cancel doesn't count if it's another's or withdrawn, or the refill is ordered again" {
   var head = head_in_refill()
-  orders: List<Input> = each(
+  orders: List<Order> = each(
     [:call_off(first.id)],
     [:call_off(short.id), :refill(short.id)],
-    [:call_off(short.id), :forget_refill(short.id)],
+    [:call_off(short.id), :withdraw_call_off(short.id)],
   )
-  for order in orders { _ = head.handle(order) }
+  for order in orders { _ = head.handle(:order(order)) }
   expect head.proposal_once_copied() == config_of(1, 2, [1, 3, 2])
 }
 
 test "a proposal stands, though its refill is called off" {
   var head = head_in_refill()
   _ = head.proposal_once_copied()
-  _ = head.handle(:call_off(short.id))
+  _ = head.handle(:order(:call_off(short.id)))
   expect head.proposal_once_copied() == config_of(1, 2, [1, 3, 2])
 }

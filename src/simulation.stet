@@ -1,7 +1,7 @@
 // Plays a scenario on a simulated clock and network. The same seed always gives the same run.
 import random
 import ./carrier { Carrier }
-import ./cluster { Ticket }
+import ./cluster { Cluster, Ticket }
 import ./commitment { is_latest, unjoined_is_repaired }
 import ./diagnosis { Finding, Verdict, is_right, is_whole, verdict_on }
 import ./maintenance { is_closed, latest, may_refill, names }
@@ -46,6 +46,7 @@ pub type Simulation {
 // Runs until the script is over and nothing more is going to change.
 pub fn play(scenario: Scenario, seed: Int) -> Simulation {
   claim never uses Carrier.refill except [Simulation.refill_if_due]
+  claim never uses Cluster.order except [Carrier.order, Carrier.refill]
   claim never uses Windows.open except [Simulation.act]
 
   var simulation = Simulation(scenario, seed)
@@ -166,7 +167,7 @@ fn Simulation.act(edit self, action: Action) {
     :crash(id) => @down.add(id)
     :restart(id) => {
       @down.swap_remove(id)
-      @carrier.restart(id)
+      @carrier.order(id, :restart)
     }
     :suspect(id) => @raise_alarm(id)
     :isolate(id, length) => {
@@ -208,7 +209,9 @@ fn Simulation.raise_alarm(edit self, member: ServerId) {
   })
 
   if managers.is_empty() { @record(:unwatched(member)) }
-  for id in managers { @observe(id, (edit carrier) => carrier.suspect(id, member)) }
+  for id in managers {
+    @observe(id, (edit carrier) => carrier.order(id, :suspect(member)))
+  }
 }
 
 fn Simulation.beat(edit self, node: Address) {
@@ -254,7 +257,7 @@ fn Simulation.forget_futile_refill(edit self, id: ConfigId) {
   layout = @carrier.cluster.layout
   for head in layout.pool(layout.previous(id.chain)) {
     if not @down.has(head) and @carrier.cluster.servers[head].watch?.is_refill_called_off == true {
-      @carrier.forget_refill(head, id)
+      @carrier.order(head, :withdraw_call_off(id))
     }
   }
 }
@@ -281,7 +284,7 @@ fn Simulation.arrive(edit self, ticket: Ticket) {
 // Gives one server an input, and records what it does.
 fn Simulation.observe(edit self, id: ServerId, give_input: fn(edit Carrier)) {
   // A manager may have restarted or taken over since its last input, and may propose on this one.
-  if call_off_due(self, id) is some(config) { @carrier.call_off(id, config) }
+  if call_off_due(self, id) is some(config) { @carrier.order(id, :call_off(config)) }
 
   before = glance_at(@carrier.cluster.servers[id])
   repairs_before = @carrier.cluster.ledger.repairs.size

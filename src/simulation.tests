@@ -262,7 +262,7 @@ fn Tally.count(edit self, server: Server, input: Input) {
     none
   }
 
-  if managed != @managed or input is :restart {
+  if managed != @managed or input is :order(:restart) {
     self = Tally { managed, heard_since_beat: @heard_since_beat }
   }
 
@@ -281,8 +281,8 @@ fn Tally.count(edit self, server: Server, input: Input) {
 
       @heard_since_beat = Set<Chain>()
     }
-    :suspicion(id) => @suspects.add(id)
-    :message(:center, _) | :refill(_) | :call_off(_) | :forget_refill(_) | :restart => {}
+    :order(:suspect(id)) => @suspects.add(id)
+    :message(:center, _) | :order(_) => {}
   }
 }
 
@@ -349,7 +349,7 @@ fn Shadow.give(edit self, id: ServerId, input: Input) -> List<Packet> {
   if is_manager
       and @begun_after.get(next) is some(cues)
       and has_cancel(@script[cues..@played], next.chain) {
-    expect @servers[id].handle(:call_off(next)).is_empty()
+    expect @servers[id].handle(:order(:call_off(next))).is_empty()
   }
 
   edit tally = @tallies.get_or_insert(id, Tally {})
@@ -375,7 +375,7 @@ fn Shadow.forget_if_futile(edit self, config: ConfigId) {
     if id.chain == @beside(config.chain, -1).id.chain
         and not @is_down(id)
         and @servers[id].watch?.is_refill_called_off == true {
-      expect @servers[id].handle(:forget_refill(config)).is_empty()
+      expect @servers[id].handle(:order(:withdraw_call_off(config))).is_empty()
     }
   }
 }
@@ -389,13 +389,13 @@ fn Shadow.note_progress(edit self, id: ServerId, input: Input) {
     @replacing[id] = max(config.id.epoch, @replacing.get(id) else 0)
   }
 
-  if input is :refill(config) { @replacing[id] = config.epoch }
+  if input is :order(:refill(config)) { @replacing[id] = config.epoch }
 
   replica = @servers[id].replica else return
   known = replica.neighbor
   if known.id.epoch > @latest[known.id.chain].id.epoch { @latest[known.id.chain] = known }
   has_learned = @replacing.get(id) is some(epoch) and known.id.epoch > epoch
-  if has_learned or input is :restart or replica.is_frozen or replica.position > 0 {
+  if has_learned or input is :order(:restart) or replica.is_frozen or replica.position > 0 {
     @replacing.swap_remove(id)
   }
 }
@@ -444,14 +444,14 @@ fn Shadow.act(edit self, action: Action) -> List<Packet> {
   @played += 1
   match action {
     :assign(circuit, customer) => from_center(@center.assign(circuit, customer))
-    :restart(id) => @give(id, :restart)
+    :restart(id) => @give(id, :order(:restart))
     :suspect(member) => {
       for id in @servers.keys() {
         replica = @servers[id].replica else continue
         if replica.position == 0
             and not replica.is_frozen
             and replica.neighbor.members.has(member) {
-          expect @give(id, :suspicion(member)).is_empty()
+          expect @give(id, :order(:suspect(member))).is_empty()
         }
       }
 
@@ -488,7 +488,7 @@ fn Shadow.beat(edit self, node: Address) -> List<Packet> {
         @forget_if_futile(next.id)
         @refills.push(Step { at: @now, event: :refills(id, next) })
         @begun_after[next.id] = @played
-        expect @give(id, :refill(next.id)).is_empty()
+        expect @give(id, :order(:refill(next.id))).is_empty()
       }
 
       @give(id, :beat)

@@ -25,8 +25,12 @@ fn story(id: ServerId, inputs: [Input]) -> List<Text> {
 }
 
 test "each suspicion is told once, and a false one is marked" {
-  expect story(a(1), [:suspicion(b(2)), :beat, :suspicion(b(2)), :suspicion(b(3))])
-    == ["a1 suspects b2", "a1 suspects b3, which is in fact up"]
+  expect story(a(1), [
+    :order(:suspect(b(2))),
+    :beat,
+    :order(:suspect(b(2))),
+    :order(:suspect(b(3))),
+  ]) == ["a1 suspects b2", "a1 suspects b3, which is in fact up"]
 }
 
 test "a manager takes over a repair, and proposes a successor" {

@@ -20,7 +20,7 @@ fn Peer.is_answering(self) -> Bool { @missed_beats <= patience }
 pub type Watch {
   pub readonly config: Config,
   wanted_members: Size,
-  pub is_refill_called_off: Bool = false,
+  pub readonly is_refill_called_off: Bool = false,
   peers: List<Peer>,  // The whole pool, by number.
 }
 
@@ -46,6 +46,10 @@ pub fn Watch.hear(edit self, from: ServerId, frozen: ConfigId?) {
 pub fn Watch.suspect(edit self, id: ServerId) {
   if @config.members.has(id) { @peers[id.number].is_suspect = true }
 }
+
+pub fn Watch.call_off(edit self) { @is_refill_called_off = true }
+
+pub fn Watch.withdraw_call_off(edit self) { @is_refill_called_off = false }
 
 // It suspects the server that has this number in the pool.
 pub spec fn blames(watch: Watch, number: Size) -> Bool {

@@ -66,7 +66,7 @@ test "a refill that's called off adds nobody, but a repair fills the chain as ev
   var watch = Watch(config_of(1, 1, [3, 1]), Layout {})
   expect watch.replacement() == [b(3), b(1), b(2)]
 
-  watch.is_refill_called_off = true
+  watch.call_off()
   expect watch.replacement() == [b(3), b(1)]
 
   watch.suspect(b(3))
