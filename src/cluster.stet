@@ -152,7 +152,7 @@ fn Cluster.run(edit self, id: ServerId, input: Input) {
   proof servers_are_clean(@history, @servers, @sent)
 
   proof is_at_most_next(@ledger, earlier, @history, before, before[id], @servers[id], input)
-  if @servers[id].replica is some(replica) { @ledger.note(id, replica.neighbor) }
+  if server.replica is some(replica) { @ledger.note(id, replica.neighbor) }
   proof step_keeps_ledger(old @ledger, @ledger, earlier, @history, before, @servers, id, input)
   proof ledger_is_true(@ledger, @history, @servers, @sent)
   post(edit @in_flight, edit @next_ticket, :server(id), mail)

@@ -36,7 +36,7 @@ pub spec fn may_refill(run: Simulation, id: ServerId) -> Bool {
   chain = id.chain + 1
   config = latest(run, chain)
   id == latest(run, chain - 1).members[0]
-    and run.windows.is_open(config.id.chain, run.now)
+    and run.operator.windows.is_open(config.id.chain, run.now)
     and config.members.size < run.carrier.cluster.layout.members
     and has_ready_spare(run, config)
     and is_steady(run, chain)
@@ -54,5 +54,5 @@ pub spec fn names(target: Target, chain: Int) -> Bool {
 
 // None of this chain's windows is open, now or later.
 pub spec fn is_closed(run: Simulation, chain: Chain) -> Bool {
-  every time: Int { not run.windows.is_open(chain, time) }
+  every time: Int { not run.operator.windows.is_open(chain, time) }
 }

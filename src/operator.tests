@@ -2,8 +2,8 @@ import random
 import ./onlooker { play_watched }
 import ./protocol { Layout }
 import ./samples {
-  FewFaults, RefillLayout, call_off_a_refill, cancel_scenario, forgotten_cancel_scenario,
-  refill_scenario, shorten_all,
+  FewFaults, RefillLayout, a, b, call_off_a_refill, cancel_scenario, config_of,
+  forgotten_cancel_scenario, refill_scenario, shorten_all,
 }
 import ./scenario { Cue, Scenario }
 import ./simulation
@@ -65,7 +65,7 @@ test "a chain that's still short, or is short again, is refilled again" {
 // a1 begins this refill at 2035, and proposes B.2 at 2103.
 const refill_of_b = short_b + "at 2000 refill B for 9000\n"
 
-test "a refill is dropped if it's called off before the proposal, and otherwise finishes" {
+test "a refill adds nobody if it's called off before the proposal, and otherwise finishes" {
   at = each(2030..2145)
   run = played(refill_of_b + "at {at} cancel B\nat {at} assign 100 acme")
   expected = if at <= 2035 {
@@ -137,6 +137,77 @@ test "a refill that was forgotten and called off hinders no later refill or repa
 
   later = each("at 3000 refill B for 100", "at 3000 suspect b3\nat 3050 restart a1")
   expect final_b(called_off + later) == "B.2 [b1 b3 b2]"
+}
+
+// These give an operator its turns by hand, for moments that a script can't easily aim at.
+
+const first_b = config_of(1, 0, [1, 2, 3])
+
+// a1 has begun to refill B, and has sent its first freezes.
+fn begun_refill() -> (Operator, Carrier) {
+  var operator = Operator(), carrier = Carrier(Layout {})
+  operator.begin_refill(edit carrier, Set(), a(1), first_b.id)
+  carrier.beat(:server(a(1)))
+  operator.note_freezes(carrier.cluster, a(1), 0)
+  (operator, carrier)
+}
+
+fn lose_all(edit carrier: Carrier) {
+  for ticket in carrier.cluster.in_flight.keys() { carrier.lose(ticket) }
+}
+
+// Delivers the freeze that's on its way to this server.
+fn deliver_freeze(edit carrier: Carrier, to: ServerId) {
+  ticket = carrier.cluster.in_flight.keys().first_where(each => {
+    envelope = carrier.cluster.in_flight[each].envelope
+    envelope.to == :server(to) and envelope.message is :freeze(_)
+  }) else panic("there's no such freeze")
+
+  carrier.deliver(ticket)
+}
+
+test "a refill whose freezes are lost comes to nothing once its head crashes, restarts or freezes" {
+  var (operator, carrier) = begun_refill()
+  lose_all(edit carrier)
+  expect not operator.has_come_to_nothing(carrier.cluster, Set(), first_b.id)
+  expect operator.has_come_to_nothing(carrier.cluster, Set.of([a(1)]), first_b.id)
+
+  if each(true, false) {
+    carrier.order(a(1), :restart)
+  } else {
+    c1 = ServerId { chain: 2, number: 0 }
+    carrier.order(c1, :suspect(a(2)))
+    carrier.beat(:server(c1))
+    deliver_freeze(edit carrier, a(1))
+  }
+
+  expect operator.has_come_to_nothing(carrier.cluster, Set(), first_b.id)
+}
+
+test "a freeze keeps a refill alive while it's in flight, and for good once it's delivered" {
+  var (operator, carrier) = begun_refill()
+  carrier.order(a(1), :restart)
+  if each(true, false) {
+    // It's begun afresh, and forgotten again before any more freezes are sent.
+    operator.begin_refill(edit carrier, Set(), a(1), first_b.id)
+    carrier.order(a(1), :restart)
+  }
+
+  expect not operator.has_come_to_nothing(carrier.cluster, Set(), first_b.id)
+
+  deliver_freeze(edit carrier, b(2))
+  lose_all(edit carrier)
+  expect not operator.has_come_to_nothing(carrier.cluster, Set.of([b(2)]), first_b.id)
+}
+
+test "a proposal that's made after a cancel takes the place of one that was lost" {
+  var (operator, carrier) = begun_refill()
+  full = config_of(1, 1, [1, 3, 2])
+  operator.note_event(carrier.cluster, :proposes(a(1), full))
+  expect operator.cancel(carrier.cluster, :all) == [:too_late(a(1), full)]
+
+  operator.note_event(carrier.cluster, :proposes(a(2), config_of(1, 1, [1, 3])))
+  expect operator.cancel(carrier.cluster, :all).is_empty()
 }
 
 // The rest ask what refills do to a ring, and know nothing of the conditions for one.
@@ -290,7 +361,7 @@ fn expect_cancels_obeyed(script: Scenario, seed: Int) -> Simulation {
   run
 }
 
-test "whatever fails, a cancel drops its chain's refill, and no other begins without a new window" (
+test "whatever fails, a cancel calls off its chain's refill, and no other begins without a new window" (
   layout: RefillLayout,
   faults: FewFaults,
   seed: Int,

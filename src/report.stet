@@ -38,7 +38,7 @@ fn repair_lines(run: Simulation) -> List<Text> {
   var lines = List<Text>()
   for index, repair in run.carrier.cluster.ledger.repairs {
     change = "{chain_name(repair.by.chain)} replaced {repair.replaced} with {repair.successor}"
-    is_refill = run.refills.get(repair.replaced.id)?.marks(repair.successor) else false
+    is_refill = run.operator.is_refill(repair.replaced.id, repair.successor)
     purpose = if is_refill { ", to refill it" } else { "" }
     lines.push("{index + 1}. at {times[index]} ms, {change}{purpose}")
   }
@@ -84,13 +84,13 @@ fn working_lines(run: Simulation, config: Config, findings: [Finding]) -> List<T
 // Returns none if no refill was asked for, or none of the reasons is true.
 fn why_not_refilled(run: Simulation, config: Config, findings: [Finding]) -> Text? {
   chain = config.id.chain
-  if not run.windows.has_opened(chain) { return none }
+  if not run.operator.windows.has_opened(chain) { return none }
 
   layout = run.carrier.cluster.layout
   before = layout.previous(chain)
   if layout.spares_of(config).all(id => run.down.has(id)) { return "no spare is up" }
   if findings[before].condition != :working { return "chain {chain_name(before)} is broken" }
-  if run.windows.is_open(chain, run.now) { none } else { "its window has closed" }
+  if run.operator.windows.is_open(chain, run.now) { none } else { "its window has closed" }
 }
 
 fn circuit_lines(run: Simulation) -> List<Text> {

@@ -7,7 +7,7 @@ import ./protocol {
   Address, Config, ConfigId, Envelope, Layout, Members, Message, ServerId, Snapshot, to_server,
 }
 import ./replica { Replica }
-import ./watch { Watch, blames, drops_refill }
+import ./watch { Watch, blames, keeps_old_members }
 
 pub type Server {
   pub readonly id: ServerId,
@@ -33,11 +33,10 @@ pub type Input =
 
 // What a server can be told to do without a message. None of these makes it send anything at once.
 pub type Order =
-  | suspect(ServerId)   // An alarm blames a member of the next chain.
-  | refill(ConfigId)    // The operator wants this configuration of the next chain replaced.
-  | call_off(ConfigId)  // The operator no longer wants members added to it.
-  // Its refill came to nothing, so calling that off no longer counts.
-  | withdraw_call_off(ConfigId)
+  | suspect(ServerId)            // An alarm blames a member of the next chain.
+  | refill(ConfigId)             // The operator wants this configuration replaced.
+  | call_off(ConfigId)           // The operator no longer wants members added to it.
+  | withdraw_call_off(ConfigId)  // The refill that was called off has come to nothing.
   | restart
 
 pub fn Server.new(id: ServerId, layout: Layout) -> Server {
@@ -283,7 +282,7 @@ fn Server.drive_repair(edit self) -> List<Envelope> {
 // Proposes the successor to this server's own chain, once all of its members hold the frozen log.
 fn Server.confirm_copy(edit self, holder: ServerId, id: ConfigId, size: Size) -> List<Envelope> {
   // A refill that's called off leads to no proposal but the same members, in the same order.
-  claim if old @watch is some(before) and drops_refill(before) and old @replica is some(was) {
+  claim if old @watch is some(before) and keeps_old_members(before) and old @replica is some(was) {
     @replica is some(now) and every entry in now.log[was.log.size..] {
       entry is :appoint(config) and config.members == before.config.members
     }

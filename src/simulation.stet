@@ -5,10 +5,9 @@ import ./cluster { Cluster, Ticket }
 import ./commitment { is_latest, unjoined_is_repaired }
 import ./diagnosis { Finding, Verdict, is_right, is_whole, verdict_on }
 import ./maintenance { is_closed, latest, may_refill, names }
-import ./operator { call_off_due, is_manager, refill_due }
-import ./protocol { Address, Config, ConfigId, Layout, ServerId }
-import ./refill { Refill }
-import ./scenario { Action, Percent, Scenario, Target }
+import ./operator { Operator, refill_due }
+import ./protocol { Address, Config, Layout, ServerId }
+import ./scenario { Action, Percent, Scenario }
 import ./timeline { Event, Step, events_since, glance_at }
 import ./watch { patience }
 import ./windows { Windows }
@@ -30,9 +29,7 @@ pub type Simulation {
   pub readonly down: Set<ServerId> = Set(),
   pub readonly timeline: List<Step> = [],
   pub readonly now: Int = 0,
-  pub readonly windows: Windows = Windows(),
-  // Each refill that has begun, by the configuration that it replaces, unless it came to nothing.
-  pub readonly refills: Map<ConfigId, Refill> = Map(),
+  pub readonly operator: Operator = Operator(),
   pub readonly isolated_until: Map<ServerId, Int> = Map(),
   flaky_spells: List<FlakySpell> = [],
   rng: random.Rng,
@@ -45,7 +42,7 @@ pub type Simulation {
 
 // Runs until the script is over and nothing more is going to change.
 pub fn play(scenario: Scenario, seed: Int) -> Simulation {
-  claim never uses Carrier.refill except [Simulation.refill_if_due]
+  claim never uses Carrier.refill except [Simulation.consult_operator]
   claim never uses Cluster.order except [Carrier.order, Carrier.refill]
   claim never uses Windows.open except [Simulation.act]
 
@@ -138,8 +135,9 @@ fn Simulation.run_until_quiet(edit self, quiet: Int) {
   while @now <= @busy_until + quiet { @step() }
 }
 
-// Moves the clock on to the next cue, arrival or beat, and plays it.
-pub fn Simulation.step(edit self) {
+// Moves the clock on to the next cue, arrival or beat, and plays it. It's inline because a run
+// does little else.
+pub inline fn Simulation.step(edit self) {
   next = @agenda.pop(comes_first) else panic("there's always another beat")
   @now = next.at
   match next.happening {
@@ -148,7 +146,11 @@ pub fn Simulation.step(edit self) {
     :beat(node) => @beat(node)
   }
 
+  first_new = @first_unsent
   @send_new_messages()
+  if next.happening is :beat(:server(id)) {
+    @operator.note_freezes(@carrier.cluster, id, first_new)
+  }
 }
 
 fn Simulation.act(edit self, action: Action) {
@@ -160,6 +162,9 @@ fn Simulation.act(edit self, action: Action) {
       else => is_closed(self, chain) == is_closed(old self, chain)
     }
   }
+
+  // A cancel sends nothing, and changes no server.
+  claim if action is :cancel(_) { identical(@carrier, old @carrier) }
 
   @record(:cue(action))
   match action {
@@ -181,21 +186,8 @@ fn Simulation.act(edit self, action: Action) {
       @busy_until = max(@busy_until, @now + length)
     }
     // A window isn't trouble, so it doesn't keep the run going.
-    :refill(target, length) => @windows.open(target, @now + length, @carrier.cluster.layout)
-    :cancel(target) => @cancel(target)
-  }
-}
-
-fn Simulation.cancel(edit self, target: Target) {
-  // It sends nothing, and changes no server.
-  claim identical(@carrier, old @carrier)
-
-  @windows.close(target, @carrier.cluster.layout)
-  for chain in 0..@carrier.cluster.layout.chains {
-    if not target.covers(chain) { continue }
-    edit refill = @refills.get(@carrier.cluster.ledger.official[chain].id) else continue
-    refill.call_off()
-    if refill.standing_proposal() is some((head, proposal)) { @record(:too_late(head, proposal)) }
+    :refill(target, length) => @operator.open_window(target, @now + length, @carrier.cluster.layout)
+    :cancel(target) => for event in @operator.cancel(@carrier.cluster, target) { @record(event) }
   }
 }
 
@@ -210,7 +202,7 @@ fn Simulation.raise_alarm(edit self, member: ServerId) {
 
   if managers.is_empty() { @record(:unwatched(member)) }
   for id in managers {
-    @observe(id, (edit carrier) => carrier.order(id, :suspect(member)))
+    @give(id, (edit carrier) => carrier.order(id, :suspect(member)))
   }
 }
 
@@ -219,57 +211,34 @@ fn Simulation.beat(edit self, node: Address) {
   match node {
     :center => @carrier.beat(node)
     :server(id) => if not @down.has(id) {
-      @refill_if_due(id)
-      @observe(id, (edit carrier) => carrier.beat(node))
+      @consult_operator(id)
+      @give(id, (edit carrier) => carrier.beat(node))
     }
   }
 }
 
-fn Simulation.refill_if_due(edit self, id: ServerId) {
+// Just before this server's beat, the operator may have it begin a refill.
+fn Simulation.consult_operator(edit self, id: ServerId) {
   claim Carrier.refill.calls.size == if may_refill(old self, id) { 1 } else { 0 }
   claim before Carrier.refill(_, manager, config_id) {
     manager == id and config_id == latest(old self, id.chain + 1).id
   }
 
   config = refill_due(self, id) else return
-  @forget_futile_refill(config.id)
-  @carrier.refill(id, config.id)
-  @refills.get_or_insert(config.id, Refill()).begin()
+  @operator.begin_refill(edit @carrier, @down, id, config.id)
   @record(:refills(id, config))
-}
-
-// The freezes that this head has just sent are its refill's, if it's carrying one out.
-fn Simulation.note_freezes(edit self, id: ServerId) {
-  if @carrier.cluster.servers[id].last_refill is some(config)
-      and edit @refills.get(config) is some(refill) {
-    refill.note_freezes(@carrier.cluster, @first_unsent)
-  }
-}
-
-// A refill that has come to nothing stays so, and makes no difference until a member freezes or
-// another refill begins. So it's enough to call this just before those.
-fn Simulation.forget_futile_refill(edit self, id: ConfigId) {
-  refill = @refills.get(id) else return
-  config = @carrier.cluster.ledger.official[id.chain]
-  if config.id != id or not refill.has_come_to_nothing(config, @carrier.cluster, @down) { return }
-
-  @refills.swap_remove(id)
-  layout = @carrier.cluster.layout
-  for head in layout.pool(layout.previous(id.chain)) {
-    if not @down.has(head) and @carrier.cluster.servers[head].watch?.is_refill_called_off == true {
-      @carrier.order(head, :withdraw_call_off(id))
-    }
-  }
 }
 
 fn Simulation.arrive(edit self, ticket: Ticket) {
   envelope = @carrier.cluster.in_flight[ticket].envelope
   to = envelope.to
-  if envelope.message is :freeze(config) { @forget_futile_refill(config) }
+  if envelope.message is :freeze(config) {
+    @operator.discard_if_come_to_nothing(edit @carrier, @down, config)
+  }
 
   match to {
     :server(id) if @down.has(id) or @is_isolated(to) => @carrier.lose(ticket)
-    :server(id) => @observe(id, (edit carrier) => carrier.deliver(ticket))
+    :server(id) => @give(id, (edit carrier) => carrier.deliver(ticket))
     :center => {
       message = @carrier.cluster.in_flight[ticket].envelope.message
       earlier = @carrier.center.acknowledged
@@ -281,36 +250,25 @@ fn Simulation.arrive(edit self, ticket: Ticket) {
   }
 }
 
+// Gives one server an input, while the operator looks on.
+fn Simulation.give(edit self, id: ServerId, give_input: fn(edit Carrier)) {
+  @operator.remind_manager(edit @carrier, id)
+  first_new = @timeline.size
+  @observe(id, give_input)
+  for step in @timeline[first_new..] { @operator.note_event(@carrier.cluster, step.event) }
+}
+
 // Gives one server an input, and records what it does.
 fn Simulation.observe(edit self, id: ServerId, give_input: fn(edit Carrier)) {
-  // A manager may have restarted or taken over since its last input, and may propose on this one.
-  if call_off_due(self, id) is some(config) { @carrier.order(id, :call_off(config)) }
-
   before = glance_at(@carrier.cluster.servers[id])
   repairs_before = @carrier.cluster.ledger.repairs.size
   give_input(edit @carrier)
-  for event in events_since(before, @carrier.cluster.servers[id], @down) {
-    if event is :suspects(_, _, _) { @give_way_to_repair(id) }
-    if event is :proposes(_, successor)
-        and edit @refills.get(successor.id.predecessor()) is some(refill) {
-      refill.note_proposal(id, successor)
-    }
-
-    @record(event)
-  }
+  for event in events_since(before, @carrier.cluster.servers[id], @down) { @record(event) }
 
   // This comes last, since a proposal or a join in the same step may be what commits it.
   for index in repairs_before..@carrier.cluster.ledger.repairs.size {
     repair = @carrier.cluster.ledger.repairs[index]
     @record(:commits(repair.by, repair.successor))
-  }
-}
-
-fn Simulation.give_way_to_repair(edit self, id: ServerId) {
-  if is_manager(self, id)
-      and @carrier.cluster.servers[id].watch is some(watch)
-      and edit @refills.get(watch.config.id) is some(refill) {
-    refill.become_repair()
   }
 }
 
@@ -325,12 +283,8 @@ pub fn Simulation.is_isolated(self, node: Address) -> Bool {
 
 // Decides each new message's fate. One that's mishandled is lost, held up, or else repeated later.
 fn Simulation.send_new_messages(edit self) {
-  var freezer: ServerId? = none
   for ticket in @first_unsent..@carrier.cluster.next_ticket {
-    packet = @carrier.cluster.in_flight[ticket]
-    from = packet.from
-    if packet.envelope.message is :freeze(_) and from is :server(id) { freezer = id }
-
+    from = @carrier.cluster.in_flight[ticket].from
     latency = @rng.between(1, max_latency)
     if @is_isolated(from) {
       @carrier.lose(ticket)
@@ -350,7 +304,6 @@ fn Simulation.send_new_messages(edit self) {
     }
   }
 
-  if freezer is some(id) { @note_freezes(id) }
   @first_unsent = @carrier.cluster.next_ticket
 }
 

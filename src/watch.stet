@@ -20,6 +20,7 @@ fn Peer.is_answering(self) -> Bool { @missed_beats <= patience }
 pub type Watch {
   pub readonly config: Config,
   wanted_members: Size,
+  // A copy of what the operator has decided. src/operator.stet says how it's kept in step.
   pub readonly is_refill_called_off: Bool = false,
   peers: List<Peer>,  // The whole pool, by number.
 }
@@ -56,8 +57,8 @@ pub spec fn blames(watch: Watch, number: Size) -> Bool {
   watch.peers.get(number) is some(peer) and peer.is_suspect
 }
 
-// Its refill is called off, and it suspects no member.
-pub spec fn drops_refill(watch: Watch) -> Bool {
+// Its refill is called off, and hasn't become a repair, since it suspects no member.
+pub spec fn keeps_old_members(watch: Watch) -> Bool {
   watch.is_refill_called_off and every id in watch.config.members { not blames(watch, id.number) }
 }
 
@@ -88,7 +89,7 @@ pub fn Watch.replacement(self) -> Members? {
     result is some(members) and @config.members.is_prefix_of(members)
   }
 
-  claim if drops_refill(self) { result == @config.members }
+  claim if keeps_old_members(self) { result == @config.members }
 
   trusted = @config.members.filter(id => not @peers[id.number].is_suspect)
   if @is_refill_called_off and trusted == @config.members { return @config.members }
