@@ -1,7 +1,7 @@
 // A hostile network with no notion of time, and an observer that knows only the spec's rules.
 import random
 import ./protocol { Config, ConfigId, Entry, Receipt }
-import ./samples { sample_write }
+import ./samples { SmallLayout, sample_write }
 
 type Observer {
   configs: Map<ConfigId, Config> = Map(),
@@ -95,9 +95,9 @@ fn hostile_run(layout: Layout, seed: Int, steps: Size) -> Observer {
   observer
 }
 
-type SmallLayout = Layout where it.chains <= 3 and it.members <= 3 and it.spares <= 2
+type TinyLayout = SmallLayout where it.chains <= 3
 
-test "no schedule breaks a safety rule" (layout: SmallLayout, seed: Int) {
+test "no schedule breaks a safety rule" (layout: TinyLayout, seed: Int) {
   _ = hostile_run(layout, seed, 1500)
 }
 

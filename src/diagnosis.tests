@@ -1,10 +1,6 @@
-import ./samples
-import ./scenario
-import ./simulation
+import ./samples { b, config_of, played }
 
-fn findings_after(script: Str) -> List<Finding> {
-  simulation.play(scenario.parse(script), 1).findings()
-}
+fn findings_after(script: Str) -> List<Finding> { played(script).findings() }
 
 fn conditions_after(script: Str) -> List<Condition> {
   findings_after(script).map(finding => finding.condition)
@@ -45,6 +41,6 @@ test "one member that comes back revives a lost chain, and then the next" {
 }
 
 test "a member that never heard of its configuration is unaware" {
-  spare = Server(samples.b(4), protocol.Layout {})
-  expect standing_of(spare, samples.config_of(1, 1, [4]), false) == :unaware
+  spare = Server(b(4), protocol.Layout {})
+  expect standing_of(spare, config_of(1, 1, [4]), false) == :unaware
 }

@@ -1,6 +1,7 @@
 // These tests run the real main on a simulated machine.
 import random
 import server/scenarios { CommandResult, run_command }
+import ./samples { played }
 
 fn with_tool(scene: fn()) { scenarios.run(main, autostart: false, scene) }
 
@@ -152,7 +153,7 @@ test "a generated scenario can be run" with scenarios {
 
 test "--seed decides the run" (seed: Int) with scenarios {
   script = "at 100 crash b2\n"
-  stdout = report(simulation.play(scenario.parse(script), seed), false)
+  stdout = report(played(script, seed), false)
   with_tool(() => {
     expect run_on(script, "--seed {seed}") == CommandResult { stdout }
   })

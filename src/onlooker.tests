@@ -14,7 +14,7 @@ data Attempt {
 
 pub type Onlooker {
   // Where in the timeline each refill that has come to nothing began.
-  pub readonly futile: Set<Size> = Set(),
+  pub readonly came_to_nothing: Set<Size> = Set(),
   attempts: Map<ConfigId, Attempt> = Map(),  // Those of which no member is frozen yet.
   steps_read: Size = 0,
   next_ticket: Ticket = 0,
@@ -61,7 +61,7 @@ pub fn Onlooker.follow(edit self, run: Simulation) -> List<ConfigId> {
   })
 
   for config in ended {
-    @futile.extend(@attempts[config].beginnings)
+    @came_to_nothing.extend(@attempts[config].beginnings)
     @attempts.swap_remove(config)
   }
 
@@ -74,13 +74,13 @@ fn Onlooker.lose_head(edit self, id: ServerId) {
 
 // Plays a scenario, and also returns where in its timeline each refill that came to nothing began.
 pub fn play_watched(script: Scenario, seed: Int) -> (Simulation, Set<Size>) {
-  played = simulation.play(script, seed)
+  finished = simulation.play(script, seed)
   var run = Simulation(script, seed), onlooker = Onlooker()
-  has_refill = played.timeline.any(step => step.event is :refills(_, _))
-  while has_refill and run.now < played.now {
+  has_refill = finished.timeline.any(step => step.event is :refills(_, _))
+  while has_refill and run.now < finished.now {
     run.step()
     _ = onlooker.follow(run)
   }
 
-  (played, onlooker.futile)
+  (finished, onlooker.came_to_nothing)
 }

@@ -3,16 +3,11 @@ import ./onlooker { play_watched }
 import ./protocol { Layout }
 import ./samples {
   FewFaults, RefillLayout, a, b, call_off_a_refill, cancel_scenario, config_of,
-  forgotten_cancel_scenario, refill_scenario, shorten_all,
+  forgotten_cancel_scenario, is_cancel_of, lose_refill, played, refill_scenario, short_b,
+  shorten_all, window_of,
 }
 import ./scenario { Cue, Scenario }
 import ./simulation
-import ./timeline { Event }
-
-// With seed 1, this leaves B.1 [b1 b3] and an idle b2. a1 beats at 2035, 2085 and so on.
-const short_b = "spares 0\nat 100 crash b2\nat 1000 restart b2\n"
-
-fn played(script: Str) -> Simulation { simulation.play(scenario.parse(script), 1) }
 
 fn refill_times(script: Str) -> List<Int> {
   played(script).timeline.filter(step => step.event is :refills(_, _)).map(step => step.at)
@@ -130,9 +125,7 @@ test "a new window refills a chain afresh, once the refill that was called off h
 }
 
 test "a refill that was forgotten and called off hinders no later refill or repair" {
-  // Its freezes are lost, and a1 restarts before it can send more.
-  lost = "at 2036 isolate b1 for 20\nat 2036 isolate b3 for 20\nat 2040 restart a1\n"
-  called_off = refill_of_b + lost + "at 2060 cancel B\n"
+  called_off = refill_of_b + lose_refill([b(1), b(3)]) + "at 2060 cancel B\n"
   expect final_b(called_off) == "B.1 [b1 b3]"
 
   later = each("at 3000 refill B for 100", "at 3000 suspect b3\nat 3050 restart a1")
@@ -318,24 +311,16 @@ test "a crash during a refill can stop a ring of two" {
   expect run.verdict() == :stopped
 }
 
-fn is_cancel_of(event: Event, chain: Int) -> Bool {
-  event == :cue(:cancel(:all)) or event == :cue(:cancel(:chain(chain)))
-}
-
-fn is_window_of(event: Event, chain: Int) -> Bool {
-  event is :cue(:refill(target, _)) and (target == :all or target == :chain(chain))
-}
-
 // No refill begins between a cancel and the next window, and one that's called off before its
 // proposal changes no member unless one was suspected, or it came to nothing.
 fn expect_cancels_obeyed(script: Scenario, seed: Int) -> Simulation {
-  (run, futile) = play_watched(script, seed)
+  (run, came_to_nothing) = play_watched(script, seed)
   for index, step in run.timeline {
     :refills(_, config) = step.event else continue
     chain = config.id.chain
     expect run.timeline[..index].last_where(line => {
-      is_cancel_of(line.event, chain) or is_window_of(line.event, chain)
-    }) is some(line) and is_window_of(line.event, chain)
+      is_cancel_of(line.event, chain) or window_of(line.event, chain) is not none
+    }) is some(line) and window_of(line.event, chain) is not none
   }
 
   for repair in run.carrier.cluster.ledger.repairs {
@@ -344,7 +329,7 @@ fn expect_cancels_obeyed(script: Scenario, seed: Int) -> Simulation {
       step.event is :refills(_, config) and config == replaced
     }) else continue
 
-    if futile.has(begun) { continue }
+    if came_to_nothing.has(begun) { continue }
 
     since = run.timeline[begun..]
     proposed = since.find_where(step => {
@@ -407,13 +392,13 @@ test "a ring of two isn't frozen all the way round by a cancel while a freeze is
   seed: Int,
 ) {
   set_time_limit(120s)
-  short = "at 100 crash a2\nat 1000 crash b2\nat 2000 restart a2\nat 2000 restart b2\n"
-  script = "chains 2\nmembers 2\nspares 0\n{short}at 3000 refill all for 9000\n"
-  timeline = simulation.play(scenario.parse(script), seed).timeline
+  both_short = "at 100 crash a2\nat 1000 crash b2\nat 2000 restart a2\nat 2000 restart b2\n"
+  script = "chains 2\nmembers 2\nspares 0\n{both_short}at 3000 refill all for 9000\n"
+  timeline = played(script, seed).timeline
   first = timeline.first_where(step => step.event is :refills(_, _)) else panic("one begins")
   chain = if first.event is :refills(_, config) and config.id.chain == 0 { "A" } else { "B" }
 
-  run = simulation.play(scenario.parse(script + "at {first.at + 1} cancel {chain}"), seed)
+  run = played(script + "at {first.at + 1} cancel {chain}", seed)
   expect run.verdict() == :healthy and sizes(run) == if chain == "A" { [1, 2] } else { [2, 1] }
 }
 
@@ -443,9 +428,9 @@ test "calling off a refill that comes to nothing changes nothing but its own lin
   var script = forgotten_cancel_scenario(layout, seed)
   called_off = simulation.play(script, seed)
   script.cues.retain(cue => cue.action is not :cancel(_))
-  (plain, futile) = play_watched(script, seed)
+  (plain, came_to_nothing) = play_watched(script, seed)
   first = plain.timeline.find_where(step => step.event is :refills(_, _)) else panic("one begins")
-  if futile.has(first) {
+  if came_to_nothing.has(first) {
     expect called_off.timeline.filter(step => step.event is not :cue(:cancel(_))) == plain.timeline
   }
 }

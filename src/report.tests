@@ -4,8 +4,8 @@ import random
 import ./onlooker { play_watched }
 import ./protocol { Config, Layout, ServerId }
 import ./samples {
-  FewFaults, RefillLayout, SmallLayout, cancel_scenario, forgotten_refill_scenario,
-  lost_commit_scenario, refill_scenario, rough_scenario,
+  FewFaults, RefillLayout, SmallLayout, b, cancel_scenario, forgotten_refill_scenario, is_cancel_of,
+  lose_refill, lost_commit_scenario, played, refill_scenario, rough_scenario, window_of,
 }
 import ./scenario { Cue, Scenario }
 import ./timeline { Step }
@@ -47,17 +47,18 @@ fn unacknowledged(run: Simulation, chain: Int) -> Int {
   })
 }
 
-fn calls_off(step: Step, chain: Int) -> Bool {
-  step.event == :cue(:cancel(:all)) or step.event == :cue(:cancel(:chain(chain)))
-}
-
 // A refill of `replaced` began, didn't come to nothing, and wasn't called off before `successor`
 // was proposed.
-fn was_refill(timeline: [Step], futile: Set<Size>, replaced: Config, successor: Config) -> Bool {
+fn was_refill(
+  timeline: [Step],
+  came_to_nothing: Set<Size>,
+  replaced: Config,
+  successor: Config,
+) -> Bool {
   for index, step in timeline {
-    if step.event is :refills(_, begun) and begun == replaced and not futile.has(index) {
+    if step.event is :refills(_, begun) and begun == replaced and not came_to_nothing.has(index) {
       for later in timeline[index..] {
-        if calls_off(later, replaced.id.chain) { break }
+        if is_cancel_of(later.event, replaced.id.chain) { break }
         if later.event is :proposes(_, config) and config == successor { return true }
       }
     }
@@ -71,9 +72,9 @@ fn excuses(run: Simulation, config: Config, latest: [Config]) -> List<Text> {
   chain = config.id.chain
   var window_ends = List<Int>()
   for step in run.timeline {
-    if step.event is :cue(:refill(target, length)) and (target == :all or target == :chain(chain)) {
+    if window_of(step.event, chain) is some(length) {
       window_ends.push(step.at + length)
-    } else if calls_off(step, chain) {
+    } else if is_cancel_of(step.event, chain) {
       window_ends = window_ends.map(end => min(end, step.at))
     }
   }
@@ -149,14 +150,14 @@ fn expected_verdict(run: Simulation, latest: [Config]) -> Text {
 }
 
 fn expect_true_report(script: Scenario, seed: Int) -> Text {
-  (run, futile) = play_watched(script, seed)
+  (run, came_to_nothing) = play_watched(script, seed)
   layout = script.layout
   var latest = List.filled_by(layout.chains, chain => layout.first_config(chain))
   var repairs = List<Text>(), circuits = Map<Size, Text>(), acknowledged = 0
   for step in run.timeline {
     if step.event is :commits(_, config) {
       change = "{manager_letter(config, layout)} replaced {latest[config.id.chain]} with {config}"
-      is_refill = was_refill(run.timeline, futile, latest[config.id.chain], config)
+      is_refill = was_refill(run.timeline, came_to_nothing, latest[config.id.chain], config)
       purpose = if is_refill { ", to refill it" } else { "" }
       repairs.push("{repairs.size + 1}. at {step.at} ms, {change}{purpose}")
       latest[config.id.chain] = config
@@ -258,7 +259,8 @@ test "a write that's never acknowledged isn't the longest wait" {
   expect not expect_true_report(scenario.parse(script), 1).contains("Longest")
 }
 
-const short_b = "members 2\nspares 0\nat 100 crash b2\n"
+// With seed 1, this leaves B.1 [b1], and b2 down.
+const b1_alone = "members 2\nspares 0\nat 100 crash b2\n"
 
 test "a chain that wasn't refilled gets just the first reason that's true" {
   broken_a = "at 1000 crash a1\nat 1000 crash a2\n"
@@ -267,15 +269,13 @@ test "a chain that wasn't refilled gets just the first reason that's true" {
     (broken_a + "at 1000 restart b2\n", "chain A is broken"),
     ("at 1000 restart b2\n", "its window has closed"),
   )
-  text = expect_true_report(scenario.parse("{short_b}{trouble}at 2000 refill B for 0"), 1)
+  text = expect_true_report(scenario.parse("{b1_alone}{trouble}at 2000 refill B for 0"), 1)
   expect text.count("not refilled") == 1
     and text.contains("2 members\n      not refilled: {reason}\n")
 }
 
 test "a refill that came to nothing doesn't mark the repair that replaces its configuration" {
-  // The refill's first freeze is lost, and a1 restarts before it can send another.
-  forgotten = "at 2035 refill B for 1\nat 2036 isolate b1 for 20\nat 2040 restart a1\n"
-  script = "{short_b}at 1000 restart b2\n{forgotten}"
+  script = "{b1_alone}at 1000 restart b2\nat 2035 refill B for 1\n{lose_refill([b(1)])}"
   expect expect_true_report(scenario.parse(script), 1).contains("its window has closed")
   expect expect_true_report(scenario.parse(script + "at 3000 suspect b1"), 1)
     .contains("with B.2 [b2 b1]\n")
@@ -288,7 +288,7 @@ test "a refill that's called off is marked only if its successor had been propos
     ("at 2060 cancel C", "with B.2 [b1 b2], to refill it\n"),
     ("at 2060 crash a2\nat 2120 cancel B", "with B.2 [b1 b2], to refill it\n"),
   )
-  script = "{short_b}at 1000 restart b2\nat 2000 refill B for 900\n{cancel}"
+  script = "{b1_alone}at 1000 restart b2\nat 2000 refill B for 900\n{cancel}"
   expect expect_true_report(scenario.parse(script), 1).contains(ending)
 }
 
@@ -297,7 +297,7 @@ test "a short chain gets no reason if none of the three is true" {
   layout = "chains 4\nmembers 2\nspares 0\n"
   short_c = "at 0 crash c2\nat 900 restart c2\nat 900 crash d1\nat 900 crash d2\n"
   script = "{layout}{short_c}at 1000 suspect b2\nat 2000 refill C for 86400000\n"
-  timeline = simulation.play(scenario.parse(script), 1).timeline
+  timeline = played(script).timeline
   commit = timeline.first_where(step => step.event is :commits(_, config) and config.id.chain == 1)
   at = commit?.at else panic("B is repaired")
 

@@ -1,9 +1,11 @@
-// Values that several modules' tests share.
+// Values, scripts and helpers that several modules' tests share. Models use them too, so none may
+// call on the program to judge a run.
 import random
 import ./generator
 import ./protocol { Chain, Config, ConfigId, Layout, ServerId, Write }
 import ./scenario { Action, Cue, Scenario, Target }
-import ./simulation
+import ./simulation { Simulation }
+import ./timeline { Event }
 
 // These count from 1, as the servers' names do.
 pub fn a(number: Int) -> ServerId { ServerId { chain: 0, number: number - 1 } }
@@ -15,6 +17,30 @@ pub fn config_of(chain: Chain, epoch: Size, numbers: [Int], inherited: Size = 1)
 }
 
 pub fn sample_write(id: Size) -> Write { Write { id, circuit: id, customer: "acme" } }
+
+pub fn played(script: Str, seed: Int = 1) -> Simulation {
+  simulation.play(scenario.parse(script), seed)
+}
+
+// With seed 1, this leaves B.1 [b1 b3] and an idle b2. a1 beats at 2035, 2085 and so on.
+pub const short_b = "spares 0\nat 100 crash b2\nat 1000 restart b2\n"
+
+// A refill that a1 begins at 2035 comes to nothing. Its freezes to these members are lost, and a1
+// restarts before it can send more.
+pub fn lose_refill(members: [ServerId]) -> Text {
+  members.map(id => "at 2036 isolate {id} for 20\n").join("") + "at 2040 restart a1\n"
+}
+
+fn names(target: Target, chain: Int) -> Bool { target == :all or target == :chain(chain) }
+
+pub fn is_cancel_of(event: Event, chain: Int) -> Bool {
+  event is :cue(:cancel(target)) and names(target, chain)
+}
+
+// The length of the window that this event opens for the chain, if it opens one.
+pub fn window_of(event: Event, chain: Int) -> Int? {
+  if event is :cue(:refill(target, length)) and names(target, chain) { length } else { none }
+}
 
 pub type SmallLayout = Layout where it.chains <= 4 and it.members <= 3 and it.spares <= 2
 pub type FewFaults = Int where 0 <= it <= 12

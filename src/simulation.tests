@@ -5,12 +5,11 @@ import ./onlooker { Onlooker }
 import ./protocol { Chain, ConfigId, Envelope, Write, to_server }
 import ./samples {
   FewFaults, RefillLayout, SmallLayout, a, b, cancel_scenario, forgotten_cancel_scenario,
-  lost_commit_scenario, refill_scenario, rough_scenario,
+  is_cancel_of, lose_refill, lost_commit_scenario, played, refill_scenario, rough_scenario, short_b,
+  window_of,
 }
 import ./scenario { Cue }
 import ./server { Input, Server }
-
-fn played(script: Str, seed: Int) -> Simulation { play(scenario.parse(script), seed) }
 
 fn Simulation.repairs(self) -> List<Text> {
   @timeline.filter_map(step => if step.event is :commits(_, config) { "{config}" } else { none })
@@ -53,7 +52,7 @@ test "a server that's frozen stays frozen when it restarts" (seed: Int) {
 }
 
 test "an alarm about a spare reaches no manager" {
-  expect played("at 0 suspect b5", 1).timeline.map(step => step.event.sentence())
+  expect played("at 0 suspect b5").timeline.map(step => step.event.sentence())
     == ["an alarm blames b5", "no manager is watching b5"]
 }
 
@@ -292,7 +291,7 @@ type Shadow {
   servers: Map<ServerId, Server>,
   center: Center,
   script: List<Cue>,  // In the order that they're due.
-  played: Size = 0,
+  cues_played: Size = 0,
   now: Int = 0,
   last_beats: Map<Address, Int> = Map(),
   deadlines: Map<Ticket, Deadline> = Map(),
@@ -304,7 +303,7 @@ type Shadow {
   // For each refill that no suspicion has followed, how many cues were played before it began.
   begun_after: Map<ConfigId, Size> = Map(),
   onlooker: Onlooker = Onlooker(),
-  futile: Set<ConfigId> = Set(),  // Their refills have come to nothing, but no head has been told.
+  came_to_nothing: Set<ConfigId> = Set(),  // No head has been told of these yet.
 }
 
 data Deadline { sent_at: Int, max_delay: Int, is_alone: Bool }
@@ -313,19 +312,20 @@ data Deadline { sent_at: Int, max_delay: Int, is_alone: Bool }
 data Fates { sent: Int = 0, lost: Int = 0, repeated: Int = 0, held_up: Int = 0, max_delay: Int = 0 }
 
 fn Shadow.is_down(self, id: ServerId) -> Bool {
-  latest =
-    @script[..@played].last_where(cue => cue.action == :crash(id) or cue.action == :restart(id))
+  latest = @script[..@cues_played].last_where(
+    cue => cue.action == :crash(id) or cue.action == :restart(id)
+  )
   latest?.action == :crash(id)
 }
 
 fn Shadow.is_cut_off(self, node: Address) -> Bool {
-  @script[..@played].any(cue => {
+  @script[..@cues_played].any(cue => {
     cue.action is :isolate(id, length) and node == :server(id) and @now < cue.at + length
   })
 }
 
 fn Shadow.is_flaky(self) -> Bool {
-  @script[..@played].any(cue => {
+  @script[..@cues_played].any(cue => {
     cue.action is :flaky(percent, length) and percent > 0 and @now < cue.at + length
   })
 }
@@ -337,8 +337,8 @@ fn from_center(submissions: [Submission]) -> List<Packet> {
   })
 }
 
-fn has_cancel(cues: [Cue], chain: Int) -> Bool {
-  cues.any(cue => cue.action == :cancel(:all) or cue.action == :cancel(:chain(chain)))
+fn Shadow.is_called_off_since(self, first_cue: Size, chain: Int) -> Bool {
+  @script[first_cue..@cues_played].any(cue => is_cancel_of(:cue(cue.action), chain))
 }
 
 fn Shadow.give(edit self, id: ServerId, input: Input) -> List<Packet> {
@@ -348,7 +348,7 @@ fn Shadow.give(edit self, id: ServerId, input: Input) -> List<Packet> {
   next = @beside(id.chain, 1).id
   if is_manager
       and @begun_after.get(next) is some(cues)
-      and has_cancel(@script[cues..@played], next.chain) {
+      and @is_called_off_since(cues, next.chain) {
     expect @servers[id].handle(:order(:call_off(next))).is_empty()
   }
 
@@ -366,10 +366,10 @@ fn Shadow.give(edit self, id: ServerId, input: Input) -> List<Packet> {
 
 // The heads are told that a refill came to nothing when the next freeze arrives, or the next refill
 // begins.
-fn Shadow.forget_if_futile(edit self, config: ConfigId) {
-  if not @futile.has(config) { return }
+fn Shadow.withdraw_if_come_to_nothing(edit self, config: ConfigId) {
+  if not @came_to_nothing.has(config) { return }
 
-  @futile.swap_remove(config)
+  @came_to_nothing.swap_remove(config)
   @begun_after.swap_remove(config)
   for id in @servers.keys() {
     if id.chain == @beside(config.chain, -1).id.chain
@@ -417,11 +417,10 @@ fn Shadow.is_steady(self, config: Config) -> Bool {
 fn Shadow.may_refill(self, config: Config) -> Bool {
   chain = config.id.chain
   var has_window = false
-  for index, cue in @script[..@played] {
-    if cue.action is :refill(target, length)
-        and (target == :all or target == :chain(chain))
+  for index, cue in @script[..@cues_played] {
+    if window_of(:cue(cue.action), chain) is some(length)
         and @now < cue.at + length
-        and not has_cancel(@script[index..@played], chain) {
+        and not @is_called_off_since(index, chain) {
       has_window = true
     }
   }
@@ -440,8 +439,8 @@ fn Shadow.may_refill(self, config: Config) -> Bool {
 }
 
 fn Shadow.act(edit self, action: Action) -> List<Packet> {
-  expect @script[@played] == Cue { at: @now, action }
-  @played += 1
+  expect @script[@cues_played] == Cue { at: @now, action }
+  @cues_played += 1
   match action {
     :assign(circuit, customer) => from_center(@center.assign(circuit, customer))
     :restart(id) => @give(id, :order(:restart))
@@ -469,7 +468,7 @@ fn Shadow.arrive(edit self, ticket: Ticket, packet: Packet) -> List<Packet> {
   @fates.max_delay = max(@fates.max_delay, delay)
 
   Envelope { to, message } = packet.envelope
-  if message is :freeze(config) { @forget_if_futile(config) }
+  if message is :freeze(config) { @withdraw_if_come_to_nothing(config) }
 
   match to {
     :center => from_center(@center.receive(message))
@@ -485,9 +484,9 @@ fn Shadow.beat(edit self, node: Address) -> List<Packet> {
     :server(id) => {
       next = copy @beside(id.chain, 1)
       if @latest[id.chain].members[0] == id and @may_refill(next) {
-        @forget_if_futile(next.id)
+        @withdraw_if_come_to_nothing(next.id)
         @refills.push(Step { at: @now, event: :refills(id, next) })
-        @begun_after[next.id] = @played
+        @begun_after[next.id] = @cues_played
         expect @give(id, :order(:refill(next.id))).is_empty()
       }
 
@@ -535,7 +534,7 @@ fn Shadow.follow_step(edit self, edit run: Simulation) {
 
   first_new = run.carrier.cluster.next_ticket
   run.step()
-  @futile.extend(@onlooker.follow(run))
+  @came_to_nothing.extend(@onlooker.follow(run))
   var carried = List<(Ticket, Packet)>()
   for ticket in first_new..run.carrier.cluster.next_ticket {
     if run.carrier.cluster.in_flight.get(ticket) is some(packet) { carried.push((ticket, packet)) }
@@ -558,7 +557,7 @@ fn shadowed(script: Scenario, seed: Int) -> Fates {
   end = (shadow.script.last()?.at else 0) + 1000
   while shadow.now < end { shadow.follow_step(edit run) }
 
-  expect shadow.played == script.cues.size
+  expect shadow.cues_played == script.cues.size
   expect run.timeline.filter(step => step.event is :refills(_, _)) == shadow.refills
   expect run.carrier.cluster.servers == shadow.servers
     and run.carrier.center.circuits == shadow.center.circuits
@@ -596,7 +595,7 @@ test "a cancel closes just its windows, tells just its managers, and adds no mes
   _ = shadowed(cancel_scenario(layout, faults, seed), seed)
 }
 
-test "a cancel is forgotten exactly if its refill comes to nothing" (
+test "a cancel is withdrawn exactly if its refill comes to nothing" (
   layout: RefillLayout,
   seed: Int,
 ) {
@@ -605,11 +604,10 @@ test "a cancel is forgotten exactly if its refill comes to nothing" (
 }
 
 test "a replaced head doesn't carry a forgotten refill's cancel into the next refill" {
-  short = "spares 0\nat 100 crash b2\nat 1000 restart b2\nat 2000 refill B for 40\n"
-  lost = "at 2036 isolate b1 for 20\nat 2036 isolate b3 for 20\nat 2040 restart a1\n"
-  later = "at 2040 cancel B\nat 2100 isolate a1 for 3000\nat 3000 refill B for 50"
-  _ = shadowed(scenario.parse(short + lost + later), 1)
-  expect played(short + lost + later, 1).repairs().last() == "B.2 [b1 b3 b2]"
+  lost = short_b + "at 2000 refill B for 40\n" + lose_refill([b(1), b(3)])
+  script = lost + "at 2040 cancel B\nat 2100 isolate a1 for 3000\nat 3000 refill B for 50"
+  _ = shadowed(scenario.parse(script), 1)
+  expect played(script).repairs().last() == "B.2 [b1 b3 b2]"
 }
 
 test "a manager that missed a commit is replacing until it learns of it or restarts" {
@@ -619,7 +617,7 @@ test "a manager that missed a commit is replacing until it learns of it or resta
     each(("at 411 isolate a1 for 59", 535), ("at 411 crash a1\nat 470 restart a1", 485))
   _ = shadowed(scenario.parse(trouble + outage), 1)
 
-  run = played(trouble + outage, 1)
+  run = played(trouble + outage)
   expect run.timeline.filter(step => step.event is :refills(_, _)).map(step => step.at) == [begins]
   expect run.repairs() == ["B.1 [b1 b3]", "B.2 [b1 b3 b2]"]
 }
@@ -681,18 +679,18 @@ test "a short flaky spell doesn't end a longer one" {
 }
 
 test "a run goes on for about two seconds after an outage or a flaky spell ends" {
-  run = played(each("at 0 isolate b5 for 9000", "at 0 flaky 0% for 9000"), 1)
+  run = played(each("at 0 isolate b5 for 9000", "at 0 flaky 0% for 9000"))
   expect 11_000 <= run.now <= 11_100
 }
 
 test "an open window doesn't keep a quiet run going" {
-  expect 3000 <= played("at 1000 refill all for 86400000", 1).now <= 3100
+  expect 3000 <= played("at 1000 refill all for 86400000").now <= 3100
 }
 
 test "a member that missed the commit hears of it from those that have joined" {
   // A's head and tail die once they've told b1 and b3, and then only B can repair A.
   trouble = "at 0 suspect b2\nat 115 isolate b4 for 100\nat 150 crash a1\nat 150 crash a3"
-  run = played("chains 2\n{trouble}", 1)
+  run = played("chains 2\n{trouble}")
   expect run.timeline.any(step => step.event is :commits(_, _) and 115 <= step.at < 150)
   expect run.repairs() == ["B.1 [b1 b3 b4]", "A.1 [a2 a4 a5]"] and run.verdict() == :healthy
 }
@@ -700,7 +698,7 @@ test "a member that missed the commit hears of it from those that have joined" {
 test "a middle member that alone knows of a commit passes it on" {
   // Of A.1 only a2 lives to join, which commits B.1. C breaks before it can repair A again.
   trouble = "at 310 crash a1\nat 310 crash a4\nat 320 crash c2"
-  run = played("at 0 suspect b2\nat 0 crash a3\n{trouble}", 1)
+  run = played("at 0 suspect b2\nat 0 crash a3\n{trouble}")
   expect run.repairs() == ["A.1 [a1 a2 a4]", "B.1 [b1 b3 b4]", "C.1 [c1 c3 c4]", "A.2 [a2 a5]"]
   expect run.verdict() == :healthy
 }

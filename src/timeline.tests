@@ -4,7 +4,7 @@ import ./onlooker { Onlooker }
 import ./protocol { Chain, Layout }
 import ./samples {
   FewFaults, RefillLayout, SmallLayout, a, b, cancel_scenario, config_of, forgotten_cancel_scenario,
-  refill_scenario, rough_scenario,
+  is_cancel_of, played, refill_scenario, rough_scenario,
 }
 import ./scenario { Cue, Scenario }
 import ./server { Input }
@@ -131,7 +131,7 @@ fn Reader.read(edit self, step: Step, cluster: Cluster) {
       if action is :crash(id) { @down.add(id) }
       if action is :restart(id) { @down.swap_remove(id) }
       for chain in 0..cluster.layout.chains {
-        if action == :cancel(:all) or action == :cancel(:chain(chain)) { @read_cancel(chain) }
+        if is_cancel_of(step.event, chain) { @read_cancel(chain) }
       }
     }
     :unwatched(id) => expect @cues.last() == Cue { at: step.at, action: :suspect(id) }
@@ -355,7 +355,7 @@ test "a suspicion or a cancel is said to be too late exactly when it is" (
 // The steps of a run whose sentences have these words.
 fn told_of(words: Str, script: Str) -> List<Text> {
   _ = read_along(scenario.parse(script), 1)
-  sentences = simulation.play(scenario.parse(script), 1).timeline.map(step => step.event.sentence())
+  sentences = played(script).timeline.map(step => step.event.sentence())
   sentences.filter(sentence => sentence.contains(words))
 }
 
