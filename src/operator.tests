@@ -2,7 +2,7 @@ import random
 import ./onlooker { play_watched }
 import ./protocol { Layout }
 import ./samples {
-  FewFaults, RefillLayout, a, b, call_off_a_refill, cancel_scenario, config_of,
+  FewFaults, RefillLayout, a, add_cue, b, call_off_a_refill, cancel_scenario, config_of,
   forgotten_cancel_scenario, is_cancel_of, lose_refill, played, refill_scenario, short_b,
   shorten_all, window_of,
 }
@@ -238,13 +238,13 @@ test "refills alone leave no chain stuck or shorter, even if all are short" (
   expect sizes(simulation.play(script, seed)).all(size => size < layout.members)
 
   // Brief windows close in the middle of refills, and writes arrive while chains are frozen.
-  var windows = List<Cue>()
+  var windows = Scenario { layout }
   for circuit in 0..8 {
-    windows.push(Cue { at: rng.below(1000), action: :refill(:all, rng.below(100)) })
-    windows.push(Cue { at: rng.below(1000), action: :assign(circuit, "acme") })
+    add_cue(edit windows, rng.below(1000), :refill(:all, rng.below(100)))
+    add_cue(edit windows, rng.below(1000), :assign(circuit, "acme"))
   }
 
-  _ = sizes_after_refills(script, windows, seed)
+  _ = sizes_after_refills(script, windows.cues, seed)
   expect sizes_after_refills(script, [Cue { at: 0, action: :refill(:all, day) }], seed)
     .all(size => size == layout.members)
 }
@@ -283,7 +283,7 @@ test "a ring that ends healthy with its windows open is as full as it can be" (
 ) {
   set_time_limit(120s)
   var script = refill_scenario(layout, faults, seed)
-  script.cues.push(Cue { at: 0, action: :refill(:all, day) })
+  add_cue(edit script, 0, :refill(:all, day))
   run = simulation.play(script, seed)
   if run.verdict() == :healthy { expect sizes(run) == fullest(run, layout) }
 }
@@ -296,11 +296,10 @@ test "one outage leaves no chain stuck or short, if a window is open throughout"
   var rng = random.new(seed)
   for id in layout.pool(rng.below(layout.chains)) {
     for length in [rng.between(150, 600), rng.below(3000)] {
-      cues: List<Cue> = [
-        Cue { at: 0, action: :refill(:all, day) },
-        Cue { at: rng.below(150), action: :isolate(id, length) },
-      ]
-      run = simulation.play(Scenario { layout, cues }, seed)
+      var script = Scenario { layout }
+      add_cue(edit script, 0, :refill(:all, day))
+      add_cue(edit script, rng.below(150), :isolate(id, length))
+      run = simulation.play(script, seed)
       expect run.verdict() == :healthy and sizes(run).all(size => size == layout.members)
     }
   }
@@ -371,11 +370,11 @@ test "cancels alone leave no chain stuck or shorter, even if all are short" (
   var script = Scenario { layout }, rng = random.new(seed)
   var start = shorten_all(edit script, edit rng)
   repairs_before = simulation.play(script, seed).carrier.cluster.ledger.repairs.size
-  script.cues.push(Cue { at: start, action: :refill(:all, day) })
+  add_cue(edit script, start, :refill(:all, day))
   start -= 1
   for circuit in 0..4 {
     (_, at) = call_off_a_refill(edit script, start, seed, edit rng) else break
-    script.cues.push(Cue { at, action: :assign(circuit, "acme") })
+    add_cue(edit script, at, :assign(circuit, "acme"))
     start = at
   }
 
@@ -412,7 +411,7 @@ test "with no window, a cancel changes nothing but its own line of the timeline"
   script.cues.retain(cue => cue.action is not :refill(_, _))
   plain = simulation.play(script, seed)
   for step in plain.timeline {
-    if rng.below(4) == 0 { script.cues.push(Cue { at: step.at, action: :cancel(:all) }) }
+    if rng.below(4) == 0 { add_cue(edit script, step.at, :cancel(:all)) }
   }
 
   run = simulation.play(script, seed)

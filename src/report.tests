@@ -4,8 +4,9 @@ import random
 import ./onlooker { play_watched }
 import ./protocol { Config, Layout, ServerId }
 import ./samples {
-  FewFaults, RefillLayout, SmallLayout, b, cancel_scenario, forgotten_refill_scenario, is_cancel_of,
-  lose_refill, lost_commit_scenario, played, refill_scenario, rough_scenario, window_of,
+  FewFaults, RefillLayout, SmallLayout, add_cue, b, cancel_scenario, forgotten_refill_scenario,
+  is_cancel_of, lose_refill, lost_commit_scenario, played, refill_scenario, rough_scenario,
+  window_of,
 }
 import ./scenario { Cue, Scenario }
 import ./timeline { Step }
@@ -242,14 +243,10 @@ test "the summary gives the longest wait of a second or more, and the first in a
   // Every server is cut off for about a second, just as a burst of writes is asked for.
   length = rng.between(900, 1200)
   for chain in 0..layout.chains {
-    for id in layout.pool(chain) {
-      script.cues.push(Cue { at: 0, action: :isolate(id, length) })
-    }
+    for id in layout.pool(chain) { add_cue(edit script, 0, :isolate(id, length)) }
   }
 
-  for circuit in 0..12 {
-    script.cues.push(Cue { at: rng.below(3), action: :assign(circuit, "acme") })
-  }
+  for circuit in 0..12 { add_cue(edit script, rng.below(3), :assign(circuit, "acme")) }
 
   _ = expect_true_report(script, seed)
 }

@@ -31,6 +31,10 @@ pub fn lose_refill(members: [ServerId]) -> Text {
   members.map(id => "at 2036 isolate {id} for 20\n").join("") + "at 2040 restart a1\n"
 }
 
+pub fn add_cue(edit script: Scenario, at: Int, take action: Action) {
+  script.cues.push(Cue { at, action })
+}
+
 fn names(target: Target, chain: Int) -> Bool { target == :all or target == :chain(chain) }
 
 pub fn is_cancel_of(event: Event, chain: Int) -> Bool {
@@ -60,7 +64,7 @@ pub fn rough_scenario(layout: Layout, faults: FewFaults, seed: Int) -> Scenario 
       else => :flaky(25 * rng.below(5), length)
     }
 
-    script.cues.push(Cue { at: near + 50 * rng.below(8), action })
+    add_cue(edit script, near + 50 * rng.below(8), action)
   }
 
   rng.shuffle(edit script.cues)
@@ -69,18 +73,21 @@ pub fn rough_scenario(layout: Layout, faults: FewFaults, seed: Int) -> Scenario 
 
 pub type RefillLayout = SmallLayout where it.members >= 2
 
+// A crash is noticed and repaired within this many milliseconds.
+pub const repair_time = 600
+
 // Leaves every chain short, one after another, and then restarts all that it crashed. Returns the
 // time by which that has played out.
 pub fn shorten_all(edit script: Scenario, edit rng: random.Rng) -> Int {
   layout = script.layout
-  end = 600 * layout.chains
+  end = repair_time * layout.chains
   for chain in 0..layout.chains {
     var members = copy layout.first_config(chain).members[..]
     rng.shuffle(edit members)
     survivors = members[..rng.between(1, layout.members - 1)]
     for id in layout.pool(chain).filter(id => not survivors.has(id)) {
-      script.cues.push(Cue { at: 600 * chain, action: :crash(id) })
-      script.cues.push(Cue { at: end, action: :restart(id) })
+      add_cue(edit script, repair_time * chain, :crash(id))
+      add_cue(edit script, end, :restart(id))
     }
   }
 
@@ -96,7 +103,7 @@ pub fn refill_scenario(layout: RefillLayout, faults: FewFaults, seed: Int) -> Sc
     near = rough[rng.below(rough.size)].at
     target: Target = if rng.below(2) == 0 { :all } else { :chain(rng.below(layout.chains)) }
     length = [0, rng.below(100), rng.below(1000), 86_400_000][rng.below(4)]
-    script.cues.push(Cue { at: near - rng.below(200), action: :refill(target, length) })
+    add_cue(edit script, near - rng.below(200), :refill(target, length))
   }
 
   script.cues += rough
@@ -120,9 +127,9 @@ pub fn call_off_a_refill(
   at = step.at + [rng.below(10), rng.below(70), rng.below(150)][rng.below(3)]
   own = Target.chain(config.id.chain)
   target = [own, own, :all, :chain(rng.below(script.layout.chains))][rng.below(4)]
-  script.cues.push(Cue { at, action: :cancel(target) })
+  add_cue(edit script, at, :cancel(target))
   if rng.below(2) == 0 {
-    script.cues.push(Cue { at: at + 50 * rng.below(4), action: :refill(:all, rng.below(1000)) })
+    add_cue(edit script, at + 50 * rng.below(4), :refill(:all, rng.below(1000)))
   }
 
   (manager, at)
@@ -138,7 +145,7 @@ pub fn cancel_scenario(layout: RefillLayout, faults: FewFaults, seed: Int) -> Sc
       id = [manager, manager, member][rng.below(3)]
       faults_of_one: List<Action> = [:restart(id), :crash(id), :suspect(id), :isolate(id, 400)]
       action = faults_of_one[rng.below(4)]
-      script.cues.push(Cue { at: at + rng.between(-10, 60), action })
+      add_cue(edit script, at + rng.between(-10, 60), action)
     }
 
     start = at
@@ -146,8 +153,6 @@ pub fn cancel_scenario(layout: RefillLayout, faults: FewFaults, seed: Int) -> Sc
 
   script
 }
-
-fn Scenario.add(edit self, at: Int, take action: Action) { @cues.push(Cue { at, action }) }
 
 // Who begins the script's first refill, and when.
 fn first_refill(script: Scenario, seed: Int) -> (ServerId, Int) {
@@ -158,71 +163,87 @@ fn first_refill(script: Scenario, seed: Int) -> (ServerId, Int) {
   panic("no refill begins")
 }
 
+// These are README.md's figures, in milliseconds.
+const beat = 50
+const longest_trip = 10  // For a message on a sound network.
+const longest_holdup = 500
+
 // B's refill often comes to nothing, as its freezes are lost or held up and its manager forgets it.
 // Then a1, which has been replaced, freezes B for a suspicion that the real manager doesn't share.
 // Also returns when the refill begins.
 pub fn forgotten_refill_scenario(layout: RefillLayout, seed: Int) -> (Scenario, Int) {
   var script = Scenario { layout }, rng = random.new(seed)
   for id in layout.pool(1)[layout.members - 1..] {
-    script.add(0, :crash(id))
-    script.add(600, :restart(id))
+    add_cue(edit script, 0, :crash(id))
+    add_cue(edit script, repair_time, :restart(id))
   }
 
-  script.add(1500, :refill(:chain(1), 50))
+  // This leaves time for A to be repaired between the restarts and the window. A window that's one
+  // beat long begins just one refill.
+  (early, window) = (repair_time + 100, 1500)
+  add_cue(edit script, window, :refill(:chain(1), beat))
 
-  // a1 comes back at one of its beats, so that it acts before it hears that it was replaced.
-  (_, beat) = first_refill(script, seed)
-  back = beat + 50 * [rng.between(1, 12), 40, 40][rng.below(3)]
+  // a1 comes back at one of its beats, so that it acts before it hears that it was replaced. Within
+  // 12 beats, freezes that were held up may still be in flight. After 40, all has long been quiet.
+  (_, first_beat) = first_refill(script, seed)
+  back = first_beat + beat * [rng.between(1, 12), 40, 40][rng.below(3)]
   is_replaced_first = rng.below(2) == 0
   if is_replaced_first {
-    script.add(700, :isolate(a(1), back - 700))
-    script.add(700, :suspect(b(1)))
+    add_cue(edit script, early, :isolate(a(1), back - early))
+    add_cue(edit script, early, :suspect(b(1)))
   }
 
+  // The first freezes may be mishandled. Each of B's servers then misses those that are on time,
+  // or some that were held up too, or all of them.
   (manager, begun) = first_refill(script, seed)
-  if rng.below(2) == 0 { script.add(begun, :flaky(100, 1)) }
+  if rng.below(2) == 0 { add_cue(edit script, begun, :flaky(100, 1)) }
+  outages = [longest_trip, 300, longest_holdup + 2 * longest_trip]
   for id in layout.pool(1) {
-    script.add(begun + 1, :isolate(id, [10, 300, 520][rng.below(3)]))
+    add_cue(edit script, begun + 1, :isolate(id, outages[rng.below(3)]))
   }
 
+  // The manager is struck well before its next beat, and may be back just after that.
+  struck_by = 20
   ways_to_forget: List<Action> = [:restart(manager), :crash(manager), :suspect(manager)]
-  script.add(begun + rng.between(1, 20), ways_to_forget[rng.below(3)])
-  if rng.below(2) == 0 { script.add(begun + 60, :restart(manager)) }
+  add_cue(edit script, begun + rng.between(1, struck_by), ways_to_forget[rng.below(3)])
+  if rng.below(2) == 0 { add_cue(edit script, begun + beat + 10, :restart(manager)) }
 
   if not is_replaced_first {
     // The alarm comes before the new head has joined.
-    script.add(begun + 20, :isolate(a(1), back - begun - 20))
+    add_cue(edit script, begun + struck_by, :isolate(a(1), back - begun - struck_by))
     commit = simulation.play(script, seed).timeline
       .first_where(step => { step.event is :commits(_, config) and config.id.chain == 0 })
 
-    if commit is some(step) { script.add(step.at + 1, :suspect(b(1))) }
+    if commit is some(step) { add_cue(edit script, step.at + 1, :suspect(b(1))) }
   }
 
-  // Another refill may begin, even as a1 comes back.
+  // Another refill may begin, even as a1 comes back, but only once the first has had a second to
+  // play out.
   if rng.below(3) == 0 {
-    script.add(max(back - rng.below(200), 2500), :refill(:chain(1), 50))
+    add_cue(edit script, max(back - rng.below(4 * beat), window + 1000), :refill(:chain(1), beat))
   }
 
   (script, begun)
 }
 
-// The same, called off before or after it's forgotten.
+// The same, called off at about the time that its manager is struck, or at any time until its last
+// freeze is long gone.
 pub fn forgotten_cancel_scenario(layout: RefillLayout, seed: Int) -> Scenario {
   var (script, begun) = forgotten_refill_scenario(layout, seed)
   var rng = random.new(seed)
-  script.add(begun + rng.between(1, [20, 900][rng.below(2)]), :cancel(:chain(1)))
+  add_cue(edit script, begun + rng.between(1, [20, 900][rng.below(2)]), :cancel(:chain(1)))
   script
 }
 
 // All of A crashes just after it has committed B's repair, and one of B's servers may too.
 pub fn lost_commit_scenario(layout: SmallLayout, seed: Int) -> Scenario {
   var script = Scenario { layout }, rng = random.new(seed)
-  script.add(0, :suspect(b(1)))
+  add_cue(edit script, 0, :suspect(b(1)))
   commit = simulation.play(script, seed).timeline.first_where(step => step.event is :commits(_, _))
   at = commit?.at else panic("B is repaired")
-  for id in layout.pool(0) { script.add(at + rng.between(1, 20), :crash(id)) }
+  for id in layout.pool(0) { add_cue(edit script, at + rng.between(1, 20), :crash(id)) }
   if rng.below(3) == 0 {
-    script.add(at + 1, :crash(b(rng.between(1, layout.members))))
+    add_cue(edit script, at + 1, :crash(b(rng.between(1, layout.members))))
   }
 
   script

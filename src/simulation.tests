@@ -4,7 +4,7 @@ import ./cluster { Packet }
 import ./onlooker { Onlooker }
 import ./protocol { Chain, ConfigId, Envelope, Write, to_server }
 import ./samples {
-  FewFaults, RefillLayout, SmallLayout, a, b, cancel_scenario, forgotten_cancel_scenario,
+  FewFaults, RefillLayout, SmallLayout, a, add_cue, b, cancel_scenario, forgotten_cancel_scenario,
   is_cancel_of, lose_refill, lost_commit_scenario, played, refill_scenario, rough_scenario, short_b,
   window_of,
 }
@@ -177,12 +177,11 @@ test "cancels among faults leave no repair undone, and lose no write" (
 
 // Repairs B, and as that's committed, cuts off some of B's servers and crashes some of the others.
 fn strike_at_commit(layout: Layout, seed: Int, edit rng: random.Rng) -> Scenario {
-  var script = Scenario { layout, cues: [Cue { at: 0, action: :suspect(b(1)) }] }
+  var script = Scenario { layout }
+  add_cue(edit script, 0, :suspect(b(1)))
 
   // Without its tail, A can't commit the proposal, and leaves it for its successor to inherit.
-  if rng.below(2) == 0 {
-    script.cues.push(Cue { at: 0, action: :crash(a(layout.members)) })
-  }
+  if rng.below(2) == 0 { add_cue(edit script, 0, :crash(a(layout.members))) }
 
   commit = play(script, seed).timeline.first_where(step => {
     step.event is :commits(_, config) and config.id == ConfigId { chain: 1, epoch: 1 }
@@ -192,7 +191,7 @@ fn strike_at_commit(layout: Layout, seed: Int, edit rng: random.Rng) -> Scenario
     for id in layout.pool(chain) {
       if rng.below(2) == 0 { continue }
       action: Action = if chain == 1 { :isolate(id, 100) } else { :crash(id) }
-      script.cues.push(Cue { at: commit.at + rng.below(30), action })
+      add_cue(edit script, commit.at + rng.below(30), action)
     }
   }
 
@@ -225,8 +224,9 @@ test "cutting off any one server leaves no chain stuck, and replaces no chain bu
   for id in layout.pool(rng.below(layout.chains)) {
     // The first of these ends at about the time that it's noticed.
     for length in [rng.between(150, 300), rng.below(3000)] {
-      cue = Cue { at: rng.below(150), action: :isolate(id, length) }
-      run = play(Scenario { layout, cues: [cue] }, seed)
+      var script = Scenario { layout }
+      add_cue(edit script, rng.below(150), :isolate(id, length))
+      run = play(script, seed)
       expect run.verdict() == :healthy
       expect run.carrier.cluster.ledger.repairs.all(repair => repair.replaced.members.has(id))
     }

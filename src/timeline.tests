@@ -3,8 +3,8 @@ import ./cluster { Cluster }
 import ./onlooker { Onlooker }
 import ./protocol { Chain, Layout }
 import ./samples {
-  FewFaults, RefillLayout, SmallLayout, a, b, cancel_scenario, config_of, forgotten_cancel_scenario,
-  is_cancel_of, played, refill_scenario, rough_scenario,
+  FewFaults, RefillLayout, SmallLayout, a, add_cue, b, cancel_scenario, config_of,
+  forgotten_cancel_scenario, is_cancel_of, played, refill_scenario, repair_time, rough_scenario,
 }
 import ./scenario { Cue, Scenario }
 import ./server { Input }
@@ -322,7 +322,7 @@ test "a suspicion or a cancel is said to be too late exactly when it is" (
   set_time_limit(120s)
   var script = refill_scenario(layout, faults, seed)
   var rng = random.new(seed)
-  var start = 600 * layout.chains
+  var start = repair_time * layout.chains
   for _ in 0..3 {
     step = simulation.play(script, seed).timeline
         .first_where(each => each.at > start and each.event is :proposes(_, _))
@@ -342,7 +342,7 @@ test "a suspicion or a cancel is said to be too late exactly when it is" (
     ]
     for action in actions {
       if rng.below(2) == 0 {
-        script.cues.push(Cue { at: step.at + rng.below([10, 400][rng.below(2)]), action })
+        add_cue(edit script, step.at + rng.below([10, 400][rng.below(2)]), action)
       }
     }
 
