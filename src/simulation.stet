@@ -17,7 +17,7 @@ const beat_interval = 50
 const max_latency = 10
 const max_holdup = 500  // How much longer a flaky network may keep a message.
 
-type Happening = cue(Action) | arrival(Ticket) | beat(Address)
+pub type Happening = cue(Action) | arrival(Ticket) | beat(Address)
 
 // `order` breaks ties, first come first served.
 data Pending { at: Int, order: Int, happening: Happening }
