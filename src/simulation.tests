@@ -10,6 +10,8 @@ fn Simulation.repairs(self) -> List<Text> {
   @timeline.filter_map(step => if step.event is :commits(_, config) { "{config}" } else { none })
 }
 
+// Writes and repairs
+
 test "a healthy ring stores its writes and repairs nothing" (seed: Int) {
   run = played("at 0 assign 1 acme\nat 0 assign 2 globex\nat 0 assign 1 initech", seed)
   expect run.carrier.center.circuits == Map.of_pairs([(1, "initech"), (2, "globex")])
@@ -32,12 +34,6 @@ test "a new manager finishes a repair that the old one began" (seed: Int) {
   expect run.repairs() == ["A.1 [a3 a4 a5]", "B.1 [b1 b2 b3]"]
 }
 
-test "a brief outage goes unnoticed, and a long one is taken for a crash" (seed: Int) {
-  expect played("at 100 isolate b2 for 60", seed).repairs().is_empty()
-  expect played("at 100 crash b2\nat 160 restart b2", seed).repairs().is_empty()
-  expect played("at 100 isolate b2 for 900", seed).repairs() == ["B.1 [b1 b3 b4]"]
-}
-
 test "a server that's frozen stays frozen when it restarts" (seed: Int) {
   // Chain A can't commit, so B is left frozen.
   trouble = "chains 2\nat 0 crash a3\nat 0 suspect b2\n"
@@ -46,16 +42,82 @@ test "a server that's frozen stays frozen when it restarts" (seed: Int) {
   expect run.repairs().is_empty() and run.carrier.center.acknowledged == 0
 }
 
+// Suspicions and alarms
+
+test "a brief outage goes unnoticed, and a long one is taken for a crash" (seed: Int) {
+  expect played("at 100 isolate b2 for 60", seed).repairs().is_empty()
+  expect played("at 100 crash b2\nat 160 restart b2", seed).repairs().is_empty()
+  expect played("at 100 isolate b2 for 900", seed).repairs() == ["B.1 [b1 b3 b4]"]
+}
+
+test "a member that went down during a silence is replaced once the others answer" (seed: Int) {
+  silence = each(
+    "at 100 isolate b1 for 900\nat 100 isolate b3 for 900",
+    "at 100 crash b1\nat 100 crash b3\nat 1000 restart b1\nat 1000 restart b3",
+  )
+  run = played("spares 0\nat 100 crash b2\n{silence}", seed)
+  expect run.timeline.all(step => step.event is :cue(_) or step.at > 1000)
+  expect run.repairs() == ["B.1 [b1 b3]"] and run.verdict() == :healthy
+}
+
 test "an alarm about a spare reaches no manager" {
   expect played("at 0 suspect b5").timeline.map(step => step.event.sentence())
     == ["an alarm blames b5", "no manager is watching b5"]
 }
+
+test "a manager that restarts forgets its suspicion" (seed: Int) {
+  expect played("at 100 suspect b2", seed).repairs() == ["B.1 [b1 b3 b4]"]
+  expect played("at 100 suspect b2\nat 100 restart a1", seed).repairs().is_empty()
+}
+
+test "a manager that's cut off acts on an alarm at once, but isn't heard until it's back" (
+  seed: Int,
+) {
+  trouble = "chains 2\nat 0 isolate a1 for 900\nat 0 crash b1\nat 0 crash b2"
+  run = played("{trouble}\nat 200 suspect b3", seed)
+  expect run.timeline.has(Step { at: 200, event: :suspects(a(1), b(3), true) })
+  expect not run.timeline.any(step => step.at <= 900 and step.event is :freezes(_, _, _))
+  expect run.timeline.any(
+    step => step.at <= 960 and step.event == :freezes(b(3), ConfigId { chain: 1, epoch: 0 }, 1)
+  )
+}
+
+// Word of a commit
+
+test "a member that missed the commit hears of it from those that have joined" {
+  // A's head and tail die once they've told b1 and b3, and then only B can repair A.
+  trouble = "at 0 suspect b2\nat 115 isolate b4 for 100\nat 150 crash a1\nat 150 crash a3"
+  run = played("chains 2\n{trouble}")
+  expect run.timeline.any(step => step.event is :commits(_, _) and 115 <= step.at < 150)
+  expect run.repairs() == ["B.1 [b1 b3 b4]", "A.1 [a2 a4 a5]"] and run.verdict() == :healthy
+}
+
+test "a middle member that alone knows of a commit passes it on" {
+  // Of A.1 only a2 lives to join, which commits B.1. C breaks before it can repair A again.
+  trouble = "at 310 crash a1\nat 310 crash a4\nat 320 crash c2"
+  run = played("at 0 suspect b2\nat 0 crash a3\n{trouble}")
+  expect run.repairs() == ["A.1 [a1 a2 a4]", "B.1 [b1 b3 b4]", "C.1 [c1 c3 c4]", "A.2 [a2 a5]"]
+  expect run.verdict() == :healthy
+}
+
+// The seed, and a run's length
 
 test "the seed decides the run" {
   script = "at 0 flaky 30% for 1000\nat 100 crash a2\nat 100 assign 3 acme"
   expect played(script, 1).timeline == played(script, 1).timeline
   expect played(script, 1).timeline != played(script, 2).timeline
 }
+
+test "a run goes on for about two seconds after an outage or a flaky spell ends" {
+  run = played(each("at 0 isolate b5 for 9000", "at 0 flaky 0% for 9000"))
+  expect 11_000 <= run.now <= 11_100
+}
+
+test "an open window doesn't keep a quiet run going" {
+  expect 3000 <= played("at 1000 refill all for 86400000").now <= 3100
+}
+
+// How drawn runs end
 
 // The script's writes for one chain, in the order that they're asked for.
 fn writes_for(script: Scenario, chain: Chain) -> List<Write> {
@@ -240,6 +302,8 @@ test "generated scenarios end in every verdict" {
   expect verdicts == Set.of(diagnosis.Verdict.all)
 }
 
+// Runs beside a shadow: faults and the network, and then refills and cancels
+
 // Plays a scenario beside a shadow, until a second after its last cue. It's here because only these
 // tests can see the agenda.
 fn shadowed(script: Scenario, seed: Int) -> Fates {
@@ -261,51 +325,6 @@ test "each node gets just the inputs that the script allows, and on time" (
 ) {
   set_time_limit(120s)
   _ = shadowed(rough_scenario(layout, faults, seed), seed)
-}
-
-test "a refill begins exactly when the four conditions hold, and adds no other message" (
-  layout: RefillLayout,
-  faults: FewFaults,
-  seed: Int,
-) {
-  set_time_limit(120s)
-  _ = shadowed(refill_scenario(layout, faults, seed), seed)
-}
-
-test "a cancel closes just its windows, tells just its managers, and adds no message" (
-  layout: RefillLayout,
-  faults: FewFaults,
-  seed: Int,
-) {
-  set_time_limit(120s)
-  _ = shadowed(cancel_scenario(layout, faults, seed), seed)
-}
-
-test "a cancel is withdrawn exactly if its refill comes to nothing" (
-  layout: RefillLayout,
-  seed: Int,
-) {
-  set_time_limit(120s)
-  _ = shadowed(forgotten_cancel_scenario(layout, seed), seed)
-}
-
-test "a replaced head doesn't carry a forgotten refill's cancel into the next refill" {
-  lost = short_b + "at 2000 refill B for 40\n" + lose_refill([b(1), b(3)])
-  script = lost + "at 2040 cancel B\nat 2100 isolate a1 for 3000\nat 3000 refill B for 50"
-  _ = shadowed(scenario.parse(script), 1)
-  expect played(script).repairs().last() == "B.2 [b1 b3 b2]"
-}
-
-test "a manager that missed a commit is replacing until it learns of it or restarts" {
-  // A's tail commits B.1 at 410 ms, and tells its members. a1 beats at 485 and 535 ms.
-  trouble = "spares 0\nat 100 crash b2\nat 400 restart b2\nat 0 refill B for 2000\n"
-  (outage, begins) =
-    each(("at 411 isolate a1 for 59", 535), ("at 411 crash a1\nat 470 restart a1", 485))
-  _ = shadowed(scenario.parse(trouble + outage), 1)
-
-  run = played(trouble + outage)
-  expect run.timeline.filter(step => step.event is :refills(_, _)).map(step => step.at) == [begins]
-  expect run.repairs() == ["B.1 [b1 b3]", "B.2 [b1 b3 b2]"]
 }
 
 test "each fault does what README.md says" {
@@ -332,59 +351,52 @@ test "a flaky network loses, holds up and repeats a third each of its share" {
   }
 }
 
-test "a manager that restarts forgets its suspicion" (seed: Int) {
-  expect played("at 100 suspect b2", seed).repairs() == ["B.1 [b1 b3 b4]"]
-  expect played("at 100 suspect b2\nat 100 restart a1", seed).repairs().is_empty()
-}
-
-test "a manager that's cut off acts on an alarm at once, but isn't heard until it's back" (
-  seed: Int,
-) {
-  trouble = "chains 2\nat 0 isolate a1 for 900\nat 0 crash b1\nat 0 crash b2"
-  run = played("{trouble}\nat 200 suspect b3", seed)
-  expect run.timeline.has(Step { at: 200, event: :suspects(a(1), b(3), true) })
-  expect not run.timeline.any(step => step.at <= 900 and step.event is :freezes(_, _, _))
-  expect run.timeline.any(
-    step => step.at <= 960 and step.event == :freezes(b(3), ConfigId { chain: 1, epoch: 0 }, 1)
-  )
-}
-
-test "a member that went down during a silence is replaced once the others answer" (seed: Int) {
-  silence = each(
-    "at 100 isolate b1 for 900\nat 100 isolate b3 for 900",
-    "at 100 crash b1\nat 100 crash b3\nat 1000 restart b1\nat 1000 restart b3",
-  )
-  run = played("spares 0\nat 100 crash b2\n{silence}", seed)
-  expect run.timeline.all(step => step.event is :cue(_) or step.at > 1000)
-  expect run.repairs() == ["B.1 [b1 b3]"] and run.verdict() == :healthy
-}
-
 test "a short flaky spell doesn't end a longer one" {
   fates = shadowed(scenario.parse("at 0 flaky 100% for 900\nat 100 flaky 100% for 10"), 1)
   expect 4 * fates.lost > fates.sent
 }
 
-test "a run goes on for about two seconds after an outage or a flaky spell ends" {
-  run = played(each("at 0 isolate b5 for 9000", "at 0 flaky 0% for 9000"))
-  expect 11_000 <= run.now <= 11_100
+test "a refill begins exactly when the four conditions hold, and adds no other message" (
+  layout: RefillLayout,
+  faults: FewFaults,
+  seed: Int,
+) {
+  set_time_limit(120s)
+  _ = shadowed(refill_scenario(layout, faults, seed), seed)
 }
 
-test "an open window doesn't keep a quiet run going" {
-  expect 3000 <= played("at 1000 refill all for 86400000").now <= 3100
+test "a manager that missed a commit is replacing until it learns of it or restarts" {
+  // A's tail commits B.1 at 410 ms, and tells its members. a1 beats at 485 and 535 ms.
+  trouble = "spares 0\nat 100 crash b2\nat 400 restart b2\nat 0 refill B for 2000\n"
+  (outage, begins) =
+    each(("at 411 isolate a1 for 59", 535), ("at 411 crash a1\nat 470 restart a1", 485))
+  _ = shadowed(scenario.parse(trouble + outage), 1)
+
+  run = played(trouble + outage)
+  expect run.timeline.filter(step => step.event is :refills(_, _)).map(step => step.at) == [begins]
+  expect run.repairs() == ["B.1 [b1 b3]", "B.2 [b1 b3 b2]"]
 }
 
-test "a member that missed the commit hears of it from those that have joined" {
-  // A's head and tail die once they've told b1 and b3, and then only B can repair A.
-  trouble = "at 0 suspect b2\nat 115 isolate b4 for 100\nat 150 crash a1\nat 150 crash a3"
-  run = played("chains 2\n{trouble}")
-  expect run.timeline.any(step => step.event is :commits(_, _) and 115 <= step.at < 150)
-  expect run.repairs() == ["B.1 [b1 b3 b4]", "A.1 [a2 a4 a5]"] and run.verdict() == :healthy
+test "a cancel closes just its windows, tells just its managers, and adds no message" (
+  layout: RefillLayout,
+  faults: FewFaults,
+  seed: Int,
+) {
+  set_time_limit(120s)
+  _ = shadowed(cancel_scenario(layout, faults, seed), seed)
 }
 
-test "a middle member that alone knows of a commit passes it on" {
-  // Of A.1 only a2 lives to join, which commits B.1. C breaks before it can repair A again.
-  trouble = "at 310 crash a1\nat 310 crash a4\nat 320 crash c2"
-  run = played("at 0 suspect b2\nat 0 crash a3\n{trouble}")
-  expect run.repairs() == ["A.1 [a1 a2 a4]", "B.1 [b1 b3 b4]", "C.1 [c1 c3 c4]", "A.2 [a2 a5]"]
-  expect run.verdict() == :healthy
+test "a cancel is withdrawn exactly if its refill comes to nothing" (
+  layout: RefillLayout,
+  seed: Int,
+) {
+  set_time_limit(120s)
+  _ = shadowed(forgotten_cancel_scenario(layout, seed), seed)
+}
+
+test "a replaced head doesn't carry a forgotten refill's cancel into the next refill" {
+  lost = short_b + "at 2000 refill B for 40\n" + lose_refill([b(1), b(3)])
+  script = lost + "at 2040 cancel B\nat 2100 isolate a1 for 3000\nat 3000 refill B for 50"
+  _ = shadowed(scenario.parse(script), 1)
+  expect played(script).repairs().last() == "B.2 [b1 b3 b2]"
 }
