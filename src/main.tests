@@ -53,6 +53,18 @@ test "each scenario in scenarios/ is the input of a case" {
   expect cases.any(((_, case)) => section(case, "input") == script)
 }
 
+const readme: Str = embed "../README.md"
+
+test "README.md's first run is as it's shown" with scenarios {
+  blocks = readme.split_text("```\n").list()
+  (script, commands, stdout) = (blocks[1], blocks[3], blocks[5])
+  expect shipped_scenarios.has(("one-crash.txt", script))
+  expect commands == "stet build\ntmp/main run scenarios/one-crash.txt --writes\n"
+  with_tool(() => {
+    expect run_on(script, "--writes") == CommandResult { stdout }
+  })
+}
+
 test "a chain that's down to one member says so" with scenarios {
   with_tool(() => {
     alone = run_on("spares 0\nat 100 crash b2\nat 100 crash b3\n")
