@@ -163,7 +163,7 @@ fn first_refill(script: Scenario, seed: Int) -> (ServerId, Int) {
   panic("no refill begins")
 }
 
-// These are README.md's figures, in milliseconds.
+// These are NOTES.md's figures, in milliseconds.
 const beat = 50
 const longest_trip = 10  // For a message on a sound network.
 const longest_holdup = 500

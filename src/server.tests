@@ -104,7 +104,7 @@ test "a manager freezes, has the log copied, and announces the successor once it
   expect head.handle(:beat).has(to_server(b(4), :announce(second)))
 }
 
-test "a manager that's frozen, or has restarted, drops its suspicion or its refill" {
+test "a manager that's frozen, or has restarted, forgets its suspicion or its refill" {
   var head = Server(a(1), Layout {})
   _ = head.handle(:order(each(Order.suspect(b(2)), :refill(first.id))))
   _ = head.handle(each(Input.order(:restart), :message(:center, :freeze(config_of(0, 0, [1]).id))))

@@ -293,8 +293,7 @@ pub fn Shadow.expect_same_ending(self, run: Simulation) {
   for id, _ in @servers { expect run.down.has(id) == @is_down(id) }
 }
 
-// Works out from one server's inputs whom it should suspect, by the rules in README.md and
-// NOTES.md.
+// Works out from one server's inputs whom it should suspect, by the rules in NOTES.md.
 type Tally {
   managed: Config? = none,
   heard_since_beat: Set<Chain>? = none,  // This is none until its first beat.
